@@ -1,0 +1,86 @@
+import ./samples { alpha, sweep }
+
+const header = "subsidiary,name,contact,opening,closing\n"
+const alpha_row = "DE01,Alpha GmbH,ann@alpha.example,10000,\n"
+
+fn read_both(balances: Str, sweeps: Str) -> Loans {
+  var loans = read_balances(balances)
+  add_sweeps(edit loans, sweeps)
+  loans
+}
+
+// Returns the mistake that the files are refused for.
+fn refusal(balances: Str, sweeps: Str = "subsidiary,date,amount\n") -> Text {
+  _ = read_both(balances, sweeps) catch e { return "{e.line}: {e.message}" }
+  "accepted"
+}
+
+test "reads files as a spreadsheet saves them, with the columns in any order" {
+  loans = read_both(
+    "\u{feff}Name, Subsidiary,Opening,Contact\r\n\"Alpha GmbH\",DE01, 10000.00,ann@alpha.example\r\n",
+    "date,account,amount,subsidiary\n2027-02-20,1,+5000,DE01\n\n"
+      + "2027-02-10,1,-20000.0,DE01\n2027-02-10,2,5000.000, DE01",
+  )
+  expect loans.keys() == ["DE01"]
+
+  loan = loans.get("DE01") else panic("it's there")
+  expect (loan.id, loan.name, loan.opening) == ("DE01", "Alpha GmbH", 10_000)
+  expect loan.contact.as_str() == "ann@alpha.example"
+  expect loan.booked_closing is none
+  expect loan.sweeps == alpha().sweeps
+}
+
+test "a closing balance may be blank, and zero isn't blank" {
+  loans = read_balances("{header}{alpha_row}FR01,Beta,bob@beta.example,5,0\n")
+  expect loans.values().map(loan => loan.booked_closing) == [none, some(Money(0))]
+}
+
+test "a mistake in the balances names its line" {
+  expect refusal("") == "1: there is no column \"subsidiary\""
+  expect refusal(header) == "1: there are no subsidiaries"
+  expect refusal("subsidiary,name,contact,opening,closng\n") == "1: unknown column \"closng\""
+  expect refusal("{header}{alpha_row}{alpha_row}") == "3: subsidiary \"DE01\" is listed twice"
+  expect refusal("{header},A,a@a.example,1,") == "2: subsidiary \"\" isn't one line of text"
+  expect refusal("{header}A,\"a\nb\",a@a.example,1,") == "2: name \"a\nb\" isn't one line of text"
+  expect refusal("{header}A,A,a@a.example;b@b.example,1,")
+    == "2: contact \"a@a.example;b@b.example\" isn't one email address"
+  expect refusal("{header}A,A,a@a.example,1,n/a").starts_with("2: closing \"n/a\" isn't an amount")
+  expect refusal("subsidiary,name,contact,opening,Opening\nA,A,a@a.example,1,2").starts_with("1: ")
+}
+
+test "a mistake in the sweeps names its line" {
+  (row, expected) = each(
+    ("de01,2027-02-01,1", "subsidiary \"de01\" isn't in the balances file"),
+    ("DE01,2027-02-29,1", "date \"2027-02-29\" isn't a date such as 2027-01-31"),
+    ("DE01,01/02/2027,1", "date \"01/02/2027\" isn't a date such as 2027-01-31"),
+  )
+  expect refusal("{header}{alpha_row}", "subsidiary,date,amount\n{row}") == "2: {expected}"
+}
+
+test "an amount is never rounded, guessed or cut at a comma" {
+  text = each("", "-", "0.005", "4.00638E+11", "\"1,000\"", "1,000", "(5)", "92233720368547758.08")
+  expect refusal("{header}{alpha_row}", "subsidiary,date,amount\nDE01,2027-02-01,{text}")
+    .starts_with("2: ")
+}
+
+test "each sweep goes to its own loan, once" (rows: List<(Bool, Money)>) {
+  var text = "subsidiary,date,amount\n"
+  for (is_alpha, money) in rows {
+    text.add("{if is_alpha { "DE01" } else { "FR01" }},2027-02-01,{money}\n")
+  }
+
+  for id, loan in read_both("{header}{alpha_row}FR01,Beta,bob@beta.example,5,\n", text) {
+    own = rows.filter(row => row.0 == (id == "DE01"))
+    expect loan.sweeps == own.map(row => sweep("2027-02-01", row.1))
+  }
+}
+
+test "damaged files are read or refused, without a panic" (position: u16, new_byte: u8?) {
+  var both = copy "{header}{alpha_row}|subsidiary,date,amount\nDE01,2027-02-01,\"-1.50\"\n".bytes
+  index = Int(position) % both.size
+  if new_byte is some(byte) { both[index] = byte } else { both.truncate(index) }
+
+  text = both.utf8_lossy()
+  (balances, sweeps) = text.cut('|')
+  _ = refusal(balances, sweeps else "")
+}
