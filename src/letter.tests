@@ -1,0 +1,52 @@
+import ./samples { address, alpha, february, usual_terms }
+import ./statement { Loan }
+
+fn letter_for(loan: Loan) -> smtp.Mail {
+  letterhead = Letterhead { sender: address("treasury@group.example"), currency: "EUR" }
+  compose(statement.reconcile(loan, february, usual_terms), letterhead)
+}
+
+test "the mail gives the month's totals and terms" {
+  mail = letter_for(Loan { ..alpha(), opening: 12_000 })
+  expect mail.subject == "Intercompany loan statement for 2027-02: Alpha GmbH"
+  expect mail.text == """
+    Intercompany loan statement
+    Alpha GmbH (DE01)
+    2027-02-01 to 2027-02-28
+
+    Opening balance   EUR   12,000.00
+    Net sweeps        EUR  -10,000.00
+    Accrued interest  EUR        6.60
+    Closing balance   EUR    2,006.60
+
+    At month end, the pool owes you EUR 2,006.60.
+
+    A positive balance is owed to you, and a positive sweep went from you into the pool.
+    Interest accrues on each day's balance after its sweeps, and is added at month end.
+
+    Lending rate, while you are owed: 3.6000% a year
+    Borrowing rate, while you owe: 7.2000% a year
+    Day count: actual/360, with each day rounded half-even to the cent
+
+    The attached sheet has the daily detail.
+
+    """
+}
+
+expect position(-1234.5, "EUR") == "At month end, you owe the pool EUR 1,234.50."
+expect position(0, "EUR") == "At month end, nothing is owed either way."
+
+test "the sheet has a row for each day, between the opening and the closing balance" {
+  mail = letter_for(alpha())
+  expect mail.attachments.map(file => file.name) == ["loan-statement-DE01-2027-02.csv"]
+
+  lines = csv.rows(mail.attachments[0].bytes.utf8_lossy(), ',').map(cells => cells.join(","))
+  expect lines.size == 4 + 28
+  expect lines[0] == "Date,Sweeps (EUR),Balance (EUR),Rate (% a year),Interest (EUR)"
+  expect lines[1] == "Opening,,10000.00,,"
+  expect lines[2] == "2027-02-01,0.00,10000.00,3.6000,1.00"
+  expect lines[11] == "2027-02-10,-15000.00,-5000.00,7.2000,-1.00"
+  expect lines[21] == "2027-02-20,5000.00,0.00,,0.00"
+  expect lines[30] == "Total,-10000.00,,,-1.00"
+  expect lines[31] == "Closing,,-1.00,,"
+}
