@@ -1,0 +1,129 @@
+// Hands one mail to an SMTP relay, and says truthfully how far it got.
+import codec
+import error
+import net
+import settings
+import smtp
+import tasks
+import tls { Tls }
+
+pub type Security = starttls | tls | plain
+
+pub data Login { user: Text, password: settings.Secret }
+
+pub data Relay { peer: settings.Peer, security: Security, login: Login? = none }
+
+// Each case but the first holds the reason, which may have the relay's own words in it.
+pub type Delivery =
+  | accepted
+  | not_sent(Text)  // The trouble may be with this mail alone.
+  | unusable(Text)  // It wasn't sent, and the trouble came before the relay knew of this mail.
+  | unsure(Text)    // The relay may have the whole mail, but didn't say so.
+
+// These are the time limits of RFC 5321, 4.5.3.2.
+const command_timeout = 5m
+const final_reply_timeout = 10m
+
+type Session { client: smtp.Client, body_ended: Bool = false }
+
+type Stopped { reason: Text }
+
+pub fn Relay.deliver(self, mail: smtp.Mail) -> Delivery {
+  require mail.to.size == 1
+
+  var message = ""
+  mail.write(Clock.now(), codec.hex(Random.bytes(16)), edit message) catch e {
+    return :not_sent("{e}")
+  }
+
+  options = smtp.Options {
+    start_tls: if @security is :plain { :never } else { :required },
+    implicit_tls: @security is :tls,
+    sign_in: if @login is none { :never } else { :password },
+    size: message.size,
+  }
+
+  client = smtp.Client.new("[127.0.0.1]", mail.sender.address, [mail.to[0].address], options)
+    else panic("the name is valid, and there's a recipient")
+
+  var session = Session { client }
+  @converse(edit session, message) catch e {
+    return session.outcome_of(match e {
+      Stopped(stopped) => stopped.reason
+      error.Error(broken) => "{broken}"
+    })
+  }
+
+  :accepted
+}
+
+// Returns once the relay has accepted the message.
+fn Relay.converse(self, edit session: Session, message: Str) {
+  connection = net.connect(@peer.host, @peer.port)
+  if @security is :tls { @secure(connection) }
+
+  var step = smtp.Step.need_input, out = List<u8>()
+  loop {
+    step = match step {
+      :need_input => {
+        timeout = if session.body_ended { final_reply_timeout } else { command_timeout }
+        tasks.limit_waits(timeout, () => exchange(connection, edit session.client, edit out))
+      }
+      :start_tls => {
+        @secure(connection)
+        session.client.confirm_tls(edit out)
+      }
+      :sign_in => {
+        login = @login else panic("the client only signs in if there's a login")
+        session.client.sign_in(login.user, login.password.expose(), edit out)
+      }
+      :send_body => {
+        _ = session.client.write_data(message, edit out)
+        session.body_ended = true
+        session.client.end_data(edit out)
+      }
+      :sent => {
+        connection.add(out) catch _ {}  // The mail is accepted whether or not QUIT arrives.
+        return
+      }
+      :partly_sent => panic("a mail has only one recipient")
+      :failed(failure) => fail Stopped { reason: describe(failure, session.client) }
+    }
+  }
+}
+
+// Sends what's in `out`, and reads until the client has something new to say or do.
+fn exchange(connection: net.Conn, edit client: smtp.Client, edit out: List<u8>) -> smtp.Step {
+  if not out.is_empty() { connection.add(out) }
+  out.clear()
+  loop {
+    bytes = connection.next() else fail Stopped { reason: "the relay closed the connection" }
+    step = client.read(bytes, edit out)
+    if step is not :need_input or not out.is_empty() { return step }
+  }
+}
+
+fn Relay.secure(self, connection: net.Conn) {
+  outcome = Tls.connect(connection, @peer.host, [], none, none)
+  if outcome is not :secured {
+    fail Stopped { reason: "TLS failed: {tls.describe_connect(outcome)}" }
+  }
+}
+
+// Once the mail's last line may have left, only a clear refusal shows that it wasn't sent.
+fn Session.outcome_of(self, reason: Str) -> Delivery {
+  was_refused = 400 <= @client.code <= 599
+  if @body_ended and not was_refused { return :unsure(reason) }
+  if @client.has_sent_mail_command { :not_sent(reason) } else { :unusable(reason) }
+}
+
+fn describe(failure: smtp.Failure, client: smtp.Client) -> Text {
+  match failure {
+    :refused => "the relay answered {client.code} {client.last_reply_text}"
+    :malformed => "the relay's answer isn't valid SMTP"
+    :no_tls => "the relay doesn't offer TLS"
+    :no_auth_method => "the relay doesn't take a password"
+    :wrong_state => "the login can't be sent"
+    :no_eight_bit | :no_utf8 => panic("every message and address is ASCII")
+  }
+}
