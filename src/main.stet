@@ -1,31 +1,65 @@
-// Reads the input files, reconciles every loan, and lists the results.
+// Reads the input files, reconciles every loan, mails the statements and lists the results.
 import cli
 import io
+import settings
 import system
 import ./inputs { Loans, Mistake }
+import ./letter { Letterhead }
 import ./listing
 import ./options { Options }
+import ./relay { Delivery, Login, Relay }
 import ./statement { Statement }
 
 const exit_held: u8 = 1
 const exit_bad_input: u8 = 2
+const exit_not_mailed: u8 = 3
 
 type BadInput { message: Text }
+type Tally { mailed: Int = 0, unsent: Int = 0, unsure: Int = 0 }
 
 fn main() -> u8 {
   options = cli.read<Options>("pool-statements", reject_repeats: true) catch e {
     return cli.report(e)
   }
 
-  loans = read_loans(options) catch e {
-    return io.report(exit_bad_input, "pool-statements: {system.unquoted_line(e.message)}")
+  run(options) catch e {
+    io.report(exit_bad_input, "pool-statements: {system.unquoted_line(e.message)}")
   }
+}
 
+fn run(options: Options) -> u8 {
+  relay = Relay { peer: options.relay, security: options.security, login: read_login(options) }
+  loans = read_loans(options)
   statements = reconcile_all(loans, options)
   held = loans.size - statements.size
-  for statement in statements { Console.print(listing.ready(statement)) }
-  Console.print("{statements.size} ready, {held} held back")
+
+  if options.dry_run {
+    for statement in statements { Console.print(listing.ready(statement)) }
+    Console.print("{statements.size} ready, {held} held back")
+  } else {
+    tally = mail_all(statements, options.letterhead(), relay)
+    Console.print(
+      "{tally.mailed} mailed, {held} held back, {tally.unsent} unsent, {tally.unsure} unsure"
+    )
+    if tally.mailed < statements.size { return exit_not_mailed }
+  }
+
   if held > 0 { exit_held } else { 0 }
+}
+
+fn read_login(options: Options) -> Login? {
+  user = settings.text("SMTP_USER") catch e { fail BadInput { message: "{e}" } }
+  match (user, settings.secret("SMTP_PASSWORD")) {
+    (none, none) => none
+    (some(name), some(password)) => {
+      if options.security is :plain {
+        fail BadInput { message: "SMTP_PASSWORD is never sent with --security plain" }
+      }
+
+      Login { user: "{name}", password }
+    }
+    else => fail BadInput { message: "set both SMTP_USER and SMTP_PASSWORD, or neither" }
+  }
 }
 
 fn read_loans(options: Options) -> Loans {
@@ -51,4 +85,31 @@ fn reconcile_all(loans: Loans, options: Options) -> List<Statement> {
   }
 
   statements
+}
+
+// Lists each statement as soon as its fate is known, so that an interrupted run leaves a record.
+fn mail_all(statements: [Statement], letterhead: Letterhead, relay: Relay) -> Tally {
+  var tally = Tally {}, is_usable = true
+  for statement in statements {
+    // Repeating a wrong password for every subsidiary could lock the account.
+    delivery: Delivery = if is_usable {
+      mail_statement(statement, letterhead, relay)
+    } else {
+      :not_sent("not tried, since the relay can't be used")
+    }
+
+    Console.print(listing.delivered(statement, delivery))
+    if delivery is :unusable(_) { is_usable = false }
+    match delivery {
+      :accepted => tally.mailed += 1
+      :not_sent(_) | :unusable(_) => tally.unsent += 1
+      :unsure(_) => tally.unsure += 1
+    }
+  }
+
+  tally
+}
+
+fn mail_statement(statement: Statement, letterhead: Letterhead, relay: Relay) -> Delivery {
+  relay.deliver(letter.compose(statement, letterhead))
 }

@@ -1,5 +1,7 @@
 // These tests run the real main on a simulated machine.
-import server/scenarios { CommandResult, run_command, write_file }
+import server/scenarios {
+  Checkpoint, CommandResult, checkpoint, mail_relay_address, run_command, set_peer, write_file,
+}
 
 const balances = """
   subsidiary,name,contact,opening,closing
@@ -23,15 +25,40 @@ fn with_tool(scene: fn()) {
   scenarios.run(main, autostart: false, files: [("b.csv", balances), ("s.csv", sweeps)], scene)
 }
 
-fn run_tool(extra: Str = "", rates: Str = usual_rates) -> CommandResult {
-  run_command("--month 2027-02 --balances b.csv --sweeps s.csv {rates} {extra}")
+fn run_tool(extra: Str = "", rates: Str = usual_rates, variables: Str = "") -> CommandResult {
+  run_command(
+    "{variables} --month 2027-02 --balances b.csv --sweeps s.csv {rates} --currency EUR "
+      + "--from treasury@group.example --relay {mail_relay_address("smtp")} {extra}"
+  )
 }
 
-test "lists each statement" with scenarios {
+fn mails_to(address: Str) -> Int { Checkpoint {}.outgoing_calls("MAIL {address}").size }
+fn mails_in_all() -> Int { Checkpoint {}.outgoing_calls("MAIL").size }
+
+test "each contact gets their own statement, and nobody else's" with scenarios {
   with_tool(() => {
+    since = checkpoint()
     expect run_tool() == CommandResult {
+      stdout: "mailed  {alpha_summary}\nmailed  {beta_summary}\n"
+        + "2 mailed, 0 held back, 0 unsent, 0 unsure\n",
+    }
+
+    expect (mails_to("ann@alpha.example"), mails_to("bob@beta.example"), mails_in_all())
+      == (1, 1, 2)
+
+    mail = since.outgoing_calls("MAIL bob@beta.example")[0]
+    expect mail.header("subject") == "Intercompany loan statement for 2027-02: Bêta SA"
+    expect mail.contains("you owe the pool EUR 20,112.00") and not mail.contains("Alpha")
+  })
+}
+
+test "a dry run lists each statement, and mails nothing" with scenarios {
+  with_tool(() => {
+    expect run_tool("--dry-run") == CommandResult {
       stdout: "ready   {alpha_summary}\nready   {beta_summary}\n2 ready, 0 held back\n",
     }
+
+    expect mails_in_all() == 0
   })
 }
 
@@ -45,8 +72,11 @@ test "a statement that doesn't reconcile is held back, with the reason" with sce
     write_file("s.csv", "{sweeps}\n{row}")
     expect run_tool() == CommandResult {
       exit_code: 1,
-      stdout: "held    DE01: {reason}\nready   {beta_summary}\n1 ready, 1 held back\n",
+      stdout: "held    DE01: {reason}\nmailed  {beta_summary}\n"
+        + "1 mailed, 1 held back, 0 unsent, 0 unsure\n",
     }
+
+    expect (mails_to("ann@alpha.example"), mails_in_all()) == (0, 1)
   })
 }
 
@@ -79,8 +109,56 @@ test "a mistake in a file stops the whole run" with scenarios {
       stderr: "pool-statements: s.csv, line 4: subsidiary \"FR1\" isn't in the balances file\n",
     }
 
+    expect mails_in_all() == 0
+
     scenarios.remove_file("b.csv")
     expect run_tool()
       == CommandResult { exit_code: 2, stderr: "pool-statements: b.csv: no such file or folder\n" }
+  })
+}
+
+test "a relay that can't be used is tried only once" with scenarios {
+  with_tool(() => {
+    _ = mail_relay_address("smtp")
+    set_peer("smtp", :down)
+    result = run_tool()
+    expect result.exit_code == 3 and result.stdout.starts_with("unsent  DE01: ")
+    expect result.stdout.ends_with(
+      "unsent  FR01: not tried, since the relay can't be used\n"
+        + "0 mailed, 0 held back, 2 unsent, 0 unsure\n"
+    )
+  })
+}
+
+test "whatever the relay does, the list is true and a held statement stays held" with scenarios {
+  (behavior, exit_code, status, counts) = each<(scenarios.PeerResponse, Int, Str, Str)>(
+    (:slow(9m), 1, "mailed", "2 mailed, 1 held back, 0 unsent, 0 unsure"),
+    (:status(451), 3, "unsent", "0 mailed, 1 held back, 2 unsent, 0 unsure"),
+    (:status(550), 3, "unsent", "0 mailed, 1 held back, 2 unsent, 0 unsure"),
+    (:drop, 3, "unsure", "0 mailed, 1 held back, 0 unsent, 2 unsure"),
+    (:stall, 3, "unsure", "0 mailed, 1 held back, 0 unsent, 2 unsure"),
+  )
+  with_tool(() => {
+    write_file("b.csv", "{balances}\nIT01,Gamma,gia@gamma.example,0,0.01")
+    _ = mail_relay_address("smtp")
+    set_peer("smtp", behavior)
+    result = run_tool()
+    expect result.exit_code == exit_code and result.stdout.ends_with("{counts}\n")
+    expect result.stdout.contains("{status}  DE01") and result.stdout.contains("{status}  FR01")
+
+    expect mails_to("gia@gamma.example") == 0
+    expect mails_to("ann@alpha.example") == if status == "unsent" { 0 } else { 1 }
+  })
+}
+
+test "half a login, or a login without TLS, is refused" with scenarios {
+  (variables, message) = each(
+    ("SMTP_USER=ann", "set both SMTP_USER and SMTP_PASSWORD, or neither"),
+    ("SMTP_PASSWORD=x", "set both SMTP_USER and SMTP_PASSWORD, or neither"),
+    ("SMTP_USER=ann SMTP_PASSWORD=x", "SMTP_PASSWORD is never sent with --security plain"),
+  )
+  with_tool(() => {
+    expect run_tool("--security plain", variables: variables)
+      == CommandResult { exit_code: 2, stderr: "pool-statements: {message}\n" }
   })
 }
