@@ -29,7 +29,7 @@ fn main() -> u8 {
 
 fn run(options: Options) -> u8 {
   relay = Relay { peer: options.relay, security: options.security, login: read_login(options) }
-  loans = read_loans(options)
+  loans = select(read_loans(options), options.only)
   statements = reconcile_all(loans, options)
   held = loans.size - statements.size
 
@@ -73,6 +73,16 @@ fn read_file<T: Owned>(file: cli.File, parse: fn(Str) -> T fails Mistake) -> T {
   parse(text) catch e {
     fail BadInput { message: "{file.text()}, line {e.line}: {e.message}" }
   }
+}
+
+// With no ids, selects every loan.
+fn select(take loans: Loans, ids: [Text]) -> Loans {
+  if ids.first_where(id => not loans.has(id)) is some(unknown) {
+    fail BadInput { message: "--only: subsidiary \"{unknown}\" isn't in the balances file" }
+  }
+
+  if not ids.is_empty() { loans.retain((id, _) => ids.has(id)) }
+  loans
 }
 
 // Returns the statements that reconcile, and lists the others.

@@ -162,3 +162,30 @@ test "half a login, or a login without TLS, is refused" with scenarios {
       == CommandResult { exit_code: 2, stderr: "pool-statements: {message}\n" }
   })
 }
+
+test "once a held statement is mended, --only mails it and no others again" with scenarios {
+  with_tool(() => {
+    write_file("s.csv", "{sweeps}\nDE01,2027-02-20,5000.00")
+    expect run_tool().exit_code == 1
+    expect run_tool("--only DE01").exit_code == 1
+    expect mails_to("ann@alpha.example") == 0
+
+    write_file("s.csv", sweeps)
+    expect run_tool("--only DE01 --only DE01") == CommandResult {
+      stdout: "mailed  {alpha_summary}\n1 mailed, 0 held back, 0 unsent, 0 unsure\n",
+    }
+
+    expect (mails_to("ann@alpha.example"), mails_to("bob@beta.example")) == (1, 1)
+  })
+}
+
+test "--only refuses a subsidiary that isn't in the balances file" with scenarios {
+  with_tool(() => {
+    expect run_tool("--only DE01 --only FR1") == CommandResult {
+      exit_code: 2,
+      stderr: "pool-statements: --only: subsidiary \"FR1\" isn't in the balances file\n",
+    }
+
+    expect mails_in_all() == 0
+  })
+}

@@ -19,6 +19,7 @@ pub data Options {
   from: Sender,  // the treasury's email address
   relay: settings.Peer,  // the SMTP relay; to sign in, set SMTP_USER and SMTP_PASSWORD
   security: Security = :starttls,  // how the connection to the relay is encrypted
+  only: List<Text>,  // just this subsidiary, and any others that --only names
   dry_run: Bool,  // list the statements, and mail nothing
 }
 
@@ -28,7 +29,8 @@ pub Options is cli.Cli {
   borrowing_rate as "--borrowing-rate RATE",
   currency as "--currency CODE",
   from as "--from ADDRESS",
-  security as "--security"
+  security as "--security",
+  only as "--only ID"
 }
 
 pub fn Options.terms(self) -> Terms {
