@@ -17,6 +17,9 @@ const exit_not_mailed: u8 = 3
 type BadInput { message: Text }
 type Tally { mailed: Int = 0, unsent: Int = 0, unsure: Int = 0 }
 
+// The only way out to the network is with a Statement, and every Statement reconciles.
+claim never uses network except [mail_statement]
+
 fn main() -> u8 {
   options = cli.read<Options>("pool-statements", reject_repeats: true) catch e {
     return cli.report(e)
@@ -28,6 +31,8 @@ fn main() -> u8 {
 }
 
 fn run(options: Options) -> u8 {
+  claim if options.dry_run { mail_statement never called }
+
   relay = Relay { peer: options.relay, security: options.security, login: read_login(options) }
   loans = select(read_loans(options), options.only)
   statements = reconcile_all(loans, options)
@@ -121,5 +126,12 @@ fn mail_all(statements: [Statement], letterhead: Letterhead, relay: Relay) -> Ta
 }
 
 fn mail_statement(statement: Statement, letterhead: Letterhead, relay: Relay) -> Delivery {
+  claim before Relay.deliver(_, mail) {
+    mail.to.size == 1
+      and mail.to[0].address == statement.loan.contact
+      and mail.cc.is_empty()
+      and mail.bcc.is_empty()
+  }
+
   relay.deliver(letter.compose(statement, letterhead))
 }

@@ -30,6 +30,8 @@ type Stopped { reason: Text }
 
 pub fn Relay.deliver(self, mail: smtp.Mail) -> Delivery {
   require mail.to.size == 1
+  claim if result is :accepted { smtp.Client.read returned :sent }
+  claim before smtp.Client.new(_, _, recipients, _) { recipients == [mail.to[0].address] }
 
   var message = ""
   mail.write(Clock.now(), codec.hex(Random.bytes(16)), edit message) catch e {
@@ -59,6 +61,8 @@ pub fn Relay.deliver(self, mail: smtp.Mail) -> Delivery {
 
 // Returns once the relay has accepted the message.
 fn Relay.converse(self, edit session: Session, message: Str) {
+  claim if succeeds { smtp.Client.read returned :sent }
+
   connection = net.connect(@peer.host, @peer.port)
   if @security is :tls { @secure(connection) }
 
@@ -67,7 +71,9 @@ fn Relay.converse(self, edit session: Session, message: Str) {
     step = match step {
       :need_input => {
         timeout = if session.body_ended { final_reply_timeout } else { command_timeout }
-        tasks.limit_waits(timeout, () => exchange(connection, edit session.client, edit out))
+        next = tasks.limit_waits(timeout, () => exchange(connection, edit session.client, edit out))
+        if next is :sent { break }
+        next
       }
       :start_tls => {
         @secure(connection)
@@ -82,18 +88,19 @@ fn Relay.converse(self, edit session: Session, message: Str) {
         session.body_ended = true
         session.client.end_data(edit out)
       }
-      :sent => {
-        connection.add(out) catch _ {}  // The mail is accepted whether or not QUIT arrives.
-        return
-      }
+      :sent => panic("only a reply can accept the mail")
       :partly_sent => panic("a mail has only one recipient")
       :failed(failure) => fail Stopped { reason: describe(failure, session.client) }
     }
   }
+
+  connection.add(out) catch _ {}  // The mail is accepted whether or not QUIT arrives.
 }
 
 // Sends what's in `out`, and reads until the client has something new to say or do.
 fn exchange(connection: net.Conn, edit client: smtp.Client, edit out: List<u8>) -> smtp.Step {
+  claim if succeeds and result is :sent { smtp.Client.read returned :sent }
+
   if not out.is_empty() { connection.add(out) }
   out.clear()
   loop {

@@ -32,7 +32,7 @@ pub type Statement {
   claim if @loan.booked_closing is some(booked) { @closing == booked }
   claim @net_sweeps.units == @loan.sweeps.sum(sweep => sweep.amount.units)
   claim @interest.units == @days.sum(day => day.interest.units)
-  claim @days.map(day => day.date) == dates_of(@month)
+  claim @days.map(day => day.date) == @month.first_day().through(@month.last_day())
   claim every day in @days { is_right_day(day, @loan, @terms) }
 
   // No sweep is in the total but missing from the daily detail.
@@ -56,7 +56,7 @@ pub fn reconcile(loan: Loan, month: YearMonth, terms: Terms) -> Statement {
     result.loan == loan and result.month == month and result.terms == terms
   }
 
-  dates = dates_of(month)
+  dates = month.first_day().through(month.last_day())
   if loan.sweeps.first_where(sweep => not dates.has(sweep.date)) is some(stray) {
     fail Hold.outside_month(stray)
   }
@@ -73,8 +73,6 @@ pub fn reconcile(loan: Loan, month: YearMonth, terms: Terms) -> Statement {
 
   Statement { loan, month, terms, days, net_sweeps, interest: accrued, closing }
 }
-
-fn dates_of(month: YearMonth) -> List<Date> { month.first_day().through(month.last_day()) }
 
 fn work_out_day(loan: Loan, date: Date, terms: Terms) -> Day {
   claim if succeeds { result.date == date and is_right_day(result, loan, terms) }
