@@ -1,0 +1,78 @@
+"""An SMTP relay on the loopback address, and a way to run the built program against it."""
+import base64
+import email
+import email.policy
+import os
+import socketserver
+import subprocess
+import threading
+
+
+class Session(socketserver.BaseRequestHandler):
+    def reply(self, text):
+        self.request.sendall(text.encode() + b"\r\n")
+
+    def secure(self):
+        self.request = self.server.tls.wrap_socket(self.request, server_side=True)
+        self.lines = self.request.makefile("rb")
+
+    def handle(self):
+        self.server.connections += 1
+        self.request.settimeout(30)
+        try:
+            self.converse()
+        except OSError:
+            pass  # The program hung up, as it does on a certificate that it doesn't trust.
+        finally:
+            self.request.close()
+
+    def converse(self):
+        relay = self.server
+        self.lines = self.request.makefile("rb")
+        if relay.implicit_tls:
+            self.secure()
+        self.reply("220 ready")
+        recipients = []
+        while line := self.lines.readline().decode().strip():
+            verb = line.split()[0]
+            if verb == "EHLO":
+                self.reply("250-hello\r\n" + ("250-STARTTLS\r\n" if relay.tls else "") + "250 AUTH PLAIN")
+            elif verb == "STARTTLS":
+                self.reply("220 go on")
+                self.secure()
+            elif verb == "AUTH":
+                relay.logins.append(base64.b64decode(line.split()[2]))
+                self.reply("235 ok" if relay.logins[-1] == b"\0ann\0right" else "535 wrong password")
+            elif verb == "RCPT":
+                recipients.append(line[line.index("<") + 1 : line.index(">")])
+                self.reply("550 no such\x1b user" if recipients[-1].startswith("gone@") else "250 ok")
+            elif verb == "DATA":
+                self.reply("354 go on")
+                relay.mails.append((recipients, self.read_message()))
+                self.reply("250 queued")
+            else:
+                self.reply("250 ok")
+
+    def read_message(self):
+        message = []
+        for line in self.lines:
+            if line == b".\r\n":
+                return email.message_from_bytes(b"".join(message), policy=email.policy.default)
+            message.append(line.removeprefix(b"."))
+        raise OSError("the message broke off")
+
+
+def run(arguments, tls=None, implicit_tls=False, variables={}):
+    """Runs the program on balances.csv and sweeps.csv, and returns its result and the relay."""
+    with socketserver.ThreadingTCPServer(("127.0.0.1", 0), Session) as relay:
+        relay.tls, relay.implicit_tls = tls, implicit_tls
+        relay.connections, relay.logins, relay.mails = 0, [], []
+        threading.Thread(target=relay.serve_forever, args=[0.05], daemon=True).start()
+        command = f"""--balances balances.csv --sweeps sweeps.csv --currency EUR {arguments}
+            --from treasury@group.example --relay localhost:{relay.server_address[1]}"""
+        result = subprocess.run(
+            [os.environ["PROGRAM"], *command.split()],
+            env=variables, capture_output=True, text=True, timeout=300,
+        )
+        relay.shutdown()
+    return result, relay

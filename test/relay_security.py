@@ -1,0 +1,44 @@
+#!/usr/bin/env python3
+"""Tries TLS, signing in and a refused recipient against a real relay."""
+import os
+import ssl
+import subprocess
+
+import fake_relay
+
+subprocess.run(
+    """openssl req -x509 -newkey rsa:2048 -nodes -keyout key.pem -out cert.pem -days 2
+    -subj /CN=localhost -addext subjectAltName=DNS:localhost
+    -addext basicConstraints=critical,CA:FALSE""".split(),
+    check=True, capture_output=True,
+)
+tls = ssl.SSLContext(ssl.PROTOCOL_TLS_SERVER)
+tls.load_cert_chain("cert.pem", "key.pem")
+
+with open("balances.csv", "w") as file:
+    file.write("subsidiary,name,contact,opening\nA,A,gone@a.example,1\nB,B,bob@b.example,2\n")
+with open("sweeps.csv", "w") as file:
+    file.write("subsidiary,date,amount\n")
+
+terms = "--month 2027-02 --lending-rate 1% --borrowing-rate 2%"
+login = {"SMTP_USER": "ann", "SMTP_PASSWORD": "right"}
+trusting = {**login, "SSL_CERT_FILE": os.path.abspath("cert.pem")}
+
+# Both kinds of TLS work, and a refused recipient doesn't hold up the next one.
+for security in ["starttls", "tls"]:
+    result, relay = fake_relay.run(f"{terms} --security {security}", tls, security == "tls", trusting)
+    assert result.returncode == 3, result
+    assert result.stdout.startswith("unsent  A: the relay answered 550 no such\ufffd user\nmailed  B"), result
+    assert [recipients for recipients, _ in relay.mails] == [["bob@b.example"]]
+    assert relay.logins == [b"\0ann\0right"] * 2
+
+# A wrong password is tried once.
+result, relay = fake_relay.run(terms, tls, variables={**trusting, "SMTP_PASSWORD": "guess"})
+assert result.returncode == 3 and "the relay answered 535" in result.stdout, result
+assert (len(relay.logins), relay.mails) == (1, [])
+
+# Neither the password nor a statement goes to a relay with no TLS, or with an unknown certificate.
+for offered, reason in [(None, "doesn't offer TLS"), (tls, "TLS failed")]:
+    result, relay = fake_relay.run(terms, offered, variables=login)
+    assert result.returncode == 3 and reason in result.stdout, result
+    assert (relay.connections, relay.logins, relay.mails) == (1, [], [])
