@@ -15,6 +15,7 @@ const exit_bad_input: u8 = 2
 const exit_not_mailed: u8 = 3
 
 type BadInput { message: Text }
+type ListLost { message: Text }
 type Tally { mailed: Int = 0, unsent: Int = 0, unsure: Int = 0 }
 
 // The only way out to the network is with a Statement, and every Statement reconciles.
@@ -26,7 +27,21 @@ fn main() -> u8 {
   }
 
   run(options) catch e {
-    io.report(exit_bad_input, "pool-statements: {system.unquoted_line(e.message)}")
+    match e {
+      BadInput(bad) => report(exit_bad_input, bad.message)
+      ListLost(lost) => report(exit_not_mailed, lost.message)
+    }
+  }
+}
+
+fn report(exit_code: u8, message: Str) -> u8 {
+  io.report(exit_code, "pool-statements: {system.unquoted_line(message)}")
+}
+
+// The list is the only record of who was mailed, so the run stops if it can't be written.
+fn list(line: Str) {
+  io.write_stdout("{line}\n") catch e {
+    fail ListLost { message: "stopped, since this line couldn't be listed ({e}): {line}" }
   }
 }
 
@@ -39,13 +54,11 @@ fn run(options: Options) -> u8 {
   held = loans.size - statements.size
 
   if options.dry_run {
-    for statement in statements { Console.print(listing.ready(statement)) }
-    Console.print("{statements.size} ready, {held} held back")
+    for statement in statements { list(listing.ready(statement)) }
+    list("{statements.size} ready, {held} held back")
   } else {
     tally = mail_all(statements, options.letterhead(), relay)
-    Console.print(
-      "{tally.mailed} mailed, {held} held back, {tally.unsent} unsent, {tally.unsure} unsure"
-    )
+    list("{tally.mailed} mailed, {held} held back, {tally.unsent} unsent, {tally.unsure} unsure")
     if tally.mailed < statements.size { return exit_not_mailed }
   }
 
@@ -95,7 +108,7 @@ fn reconcile_all(loans: Loans, options: Options) -> List<Statement> {
   var statements = List<Statement>()
   for _, loan in loans {
     statements.push(statement.reconcile(loan, options.month, options.terms())) catch hold {
-      Console.print(listing.held(loan, hold))
+      list(listing.held(loan, hold))
     }
   }
 
@@ -113,7 +126,7 @@ fn mail_all(statements: [Statement], letterhead: Letterhead, relay: Relay) -> Ta
       :not_sent("not tried, since the relay can't be used")
     }
 
-    Console.print(listing.delivered(statement, delivery))
+    list(listing.delivered(statement, delivery))
     if delivery is :unusable(_) { is_usable = false }
     match delivery {
       :accepted => tally.mailed += 1

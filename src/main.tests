@@ -25,11 +25,13 @@ fn with_tool(scene: fn()) {
   scenarios.run(main, autostart: false, files: [("b.csv", balances), ("s.csv", sweeps)], scene)
 }
 
+fn command_line(rates: Str = usual_rates) -> Text {
+  "--month 2027-02 --balances b.csv --sweeps s.csv {rates} --currency EUR "
+    + "--from treasury@group.example --relay {mail_relay_address("smtp")}"
+}
+
 fn run_tool(extra: Str = "", rates: Str = usual_rates, variables: Str = "") -> CommandResult {
-  run_command(
-    "{variables} --month 2027-02 --balances b.csv --sweeps s.csv {rates} --currency EUR "
-      + "--from treasury@group.example --relay {mail_relay_address("smtp")} {extra}"
-  )
+  run_command("{variables} {command_line(rates)} {extra}")
 }
 
 fn mails_to(address: Str) -> Int { Checkpoint {}.outgoing_calls("MAIL {address}").size }
@@ -187,5 +189,14 @@ test "--only refuses a subsidiary that isn't in the balances file" with scenario
     }
 
     expect mails_in_all() == 0
+  })
+}
+
+test "mailing stops when the list can't be written" with scenarios {
+  with_tool(() => {
+    process = scenarios.start_command(command_line())
+    process.close_output()
+    expect process.wait_for_exit(1m) == 3
+    expect mails_in_all() == 1
   })
 }
