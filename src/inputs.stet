@@ -64,8 +64,13 @@ fn open(text: Str, columns: [Text]) -> csv.Reader {
   rows
 }
 
+// Skips rows that have only commas, which a spreadsheet leaves where cells were cleared.
 fn next_row(edit rows: csv.Reader) -> Bool {
-  rows.next() catch e { fail bad_csv(e) }
+  loop {
+    has_row = rows.next() catch e { fail bad_csv(e) }
+    if not has_row { return false }
+    if rows.row.any(text => not text.is_blank()) { return true }
+  }
 }
 
 fn cell(rows: csv.Reader, column: Str) -> Str {

@@ -30,6 +30,12 @@ test "reads files as a spreadsheet saves them, with the columns in any order" {
   expect loan.sweeps == alpha().sweeps
 }
 
+test "empty rows are skipped" {
+  loans =
+    read_both("{header},,,,\n{alpha_row}", "subsidiary,date,amount\n,,\nDE01,2027-02-01,1\n, ,")
+  expect loans.values().map(loan => loan.sweeps.size) == [1]
+}
+
 test "a closing balance may be blank, and zero isn't blank" {
   loans = read_balances("{header}{alpha_row}FR01,Beta,bob@beta.example,5,0\n")
   expect loans.values().map(loan => loan.booked_closing) == [none, some(Money(0))]
