@@ -14,3 +14,16 @@
 5. None of my sweeps is left out or counted twice.
 6. My figures go to my finance contact, and to nobody else.
 7. The analyst is never told that a statement was mailed unless the relay took it, or that it wasn't if it may have been.
+
+## Other rules
+- A sweep dated outside the month holds back that subsidiary's statement, and so does a worked-out figure that doesn't fit in 64 bits of cents.
+- A row that can't be read, a subsidiary that's listed twice or a sweep for an unknown one stops the run before anything is mailed, even with `--only`.
+- Two identical sweep rows both count, since a subsidiary may have several bank accounts.
+- Files are UTF-8 with commas. Columns come in any order and any case, cells are trimmed, and empty rows are skipped. Subsidiary ids have to match exactly.
+- The sweep file may have other columns. The balances file may not, so that a misspelled `closing` is noticed.
+- An amount has no thousands separators, no exponent and no fraction of a cent. Dates are written as 2027-02-10.
+- A rate needs its % sign, has up to four decimals and may be negative.
+- A subsidiary has one contact, whose address is ASCII. It gets a statement even if it had no sweeps.
+- The sheet shows no rate for a day whose balance is zero.
+- No mail is retried. If the relay can't be reached, or refuses TLS or the login, the remaining statements aren't tried, and are listed as unsent.
+- The password is never sent without TLS.
