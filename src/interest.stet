@@ -32,9 +32,26 @@ pub spec fn is_days_interest(amount: Money, balance: Money, terms: Terms) -> Boo
   is_half_even(amount.units, balance.units * rate.units, 1_000_000 * terms.days_in_year)
 }
 
+// The same rule as a number, which may be too large to be Money.
+pub spec fn days_interest_cents(balance_cents: Int, terms: Terms) -> Int {
+  rate = if balance_cents > 0 { terms.lending } else { terms.borrowing }
+  half_even(balance_cents * rate.units, 1_000_000 * terms.days_in_year)
+}
+
+spec fn half_even(numerator: Int, denominator: Int) -> Int {
+  require denominator > 0
+
+  below = numerator.floor_div(denominator)
+  if is_half_even(below, numerator, denominator) { below } else { below + 1 }
+}
+
+pub spec fn fits_money(cents: Int) -> Bool { -(1 << 63) <= cents < (1 << 63) }
+
 // Returns none if the interest is too large to be Money.
 pub fn for_one_day(balance: Money, terms: Terms) -> Money? {
   claim if result is some(amount) { is_days_interest(amount, balance, terms) }
+  claim if result is some(amount) { amount.units == days_interest_cents(balance.units, terms) }
+  claim (result is not none) == fits_money(days_interest_cents(balance.units, terms))
 
   // At rates within 100% a year, there's always an answer.
   claim if -100 <= terms.lending <= 100 and -100 <= terms.borrowing <= 100 { result is not none }
@@ -49,23 +66,23 @@ pub fn for_one_day(balance: Money, terms: Terms) -> Money? {
   // Half-even rounding is the same on both sides of zero, so the sign can be put back afterward.
   product = u128.mul_wide(magnitude(balance.units), magnitude(rate.units))
   cents = try divide_half_even(product, u64(million * terms.days_in_year))
-  Money.units(if (balance < 0) == (rate < 0) { cents } else { -cents })
+  Money.units(try Int.of(if (balance < 0) == (rate < 0) { cents } else { -cents }))
 }
 
 fn magnitude(n: Int) -> u64 {
   u64(if n < 0 { -i128(n) } else { i128(n) })
 }
 
-// Returns none if the answer doesn't fit in an Int.
-fn divide_half_even(dividend: U128, divisor: u64) -> Int? {
+// Returns none if the quotient has more than 64 bits.
+fn divide_half_even(dividend: U128, divisor: u64) -> i128? {
   require divisor > 0
   claim if result is some(n) { n >= 0 and is_half_even(n, dividend.value(), divisor) }
-  claim if dividend.value() <= Int.max_value() * divisor { result is not none }
+  claim (result is not none) == (dividend.value() < (1 << 64) * divisor)
 
   (quotient, remainder) = dividend.divmod(U128 { low: divisor }) else panic("the divisor isn't 0")
   if quotient.high != 0 { return none }
 
   to_next = divisor - remainder.low
   rounds_up = remainder.low > to_next or (remainder.low == to_next and quotient.low % 2 == 1)
-  Int.of(i128(quotient.low) + if rounds_up { 1 } else { 0 })
+  i128(quotient.low) + if rounds_up { 1 } else { 0 }
 }

@@ -37,6 +37,12 @@ test "interest that's too large to hold is refused" {
   expect for_one_day(Money.units(Int.max_value()), terms) is none
 }
 
+test "the most negative amount fits, though its opposite doesn't" {
+  least = Money.units(Int.min_value())
+  expect for_one_day(least, Terms { ..usual, borrowing: 36_000 }) == least
+  expect for_one_day(least, Terms { ..usual, borrowing: -36_000 }) is none
+}
+
 test "agrees with the standard library's division" (balance: Money, terms: Terms) {
   rate = if balance > 0 { terms.lending } else { terms.borrowing }
   expected = balance.mul_div(rate.units, 1_000_000 * terms.days_in_year, :half_even)
