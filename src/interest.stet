@@ -34,6 +34,7 @@ pub spec fn is_days_interest(amount: Money, balance: Money, terms: Terms) -> Boo
 
 // The same rule as a number, which may be too large to be Money.
 pub spec fn days_interest_cents(balance_cents: Int, terms: Terms) -> Int {
+  opaque
   rate = if balance_cents > 0 { terms.lending } else { terms.borrowing }
   half_even(balance_cents * rate.units, 1_000_000 * terms.days_in_year)
 }

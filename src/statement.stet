@@ -1,7 +1,7 @@
 // A loan's statement for one month. Only `reconcile` makes one, so every Statement reconciles.
 import smtp
 import time { Date, YearMonth }
-import ./interest { Money, Terms, is_days_interest }
+import ./interest { Money, Terms, days_interest_cents, fits_money, is_days_interest }
 
 // A positive amount went from the subsidiary into the pool.
 pub data Sweep { date: Date, amount: Money }
@@ -51,7 +51,61 @@ spec fn is_right_day(day: Day, loan: Loan, terms: Terms) -> Bool {
 // Why a statement is held back.
 pub type Hold = books_differ(booked: Money, worked_out: Money) | outside_month(Sweep) | too_large
 
+// Whether a loan is due its statement, judged from the inputs alone and in exact arithmetic.
+pub spec fn reconciles(loan: Loan, month: YearMonth, terms: Terms) -> Bool {
+  (every sweep in loan.sweeps { is_in(sweep.date, month) })
+    and figures_fit(loan, month, terms)
+    and if loan.booked_closing is some(booked) { booked.units == closing_cents(loan, month, terms) }
+}
+
+pub spec fn is_true_reason(hold: Hold, loan: Loan, month: YearMonth, terms: Terms) -> Bool {
+  match hold {
+    :books_differ(booked, worked_out) => loan.booked_closing == booked
+      and worked_out.units == closing_cents(loan, month, terms)
+      and booked != worked_out
+    :outside_month(sweep) => loan.sweeps.has(sweep) and not is_in(sweep.date, month)
+    :too_large => not figures_fit(loan, month, terms)
+  }
+}
+
+spec fn is_in(date: Date, month: YearMonth) -> Bool {
+  date.year == month.year and date.month == month.month
+}
+
+spec fn figures_fit(loan: Loan, month: YearMonth, terms: Terms) -> Bool {
+  (every date in month.first_day().through(month.last_day()) { day_fits(loan, date, terms) })
+    and fits_money(loan.sweeps.sum(sweep => sweep.amount.units))
+    and fits_money(interest_cents(loan, month, terms))
+    and fits_money(closing_cents(loan, month, terms))
+}
+
+spec fn day_fits(loan: Loan, date: Date, terms: Terms) -> Bool {
+  opaque
+  fits_money(loan.sweeps.filter(sweep => sweep.date == date).sum(sweep => sweep.amount.units))
+    and fits_money(balance_cents(loan, date))
+    and fits_money(days_interest_cents(balance_cents(loan, date), terms))
+}
+
+spec fn closing_cents(loan: Loan, month: YearMonth, terms: Terms) -> Int {
+  loan.opening.units
+    + loan.sweeps.sum(sweep => sweep.amount.units)
+    + interest_cents(loan, month, terms)
+}
+
+spec fn interest_cents(loan: Loan, month: YearMonth, terms: Terms) -> Int {
+  dates = month.first_day().through(month.last_day())
+  dates.sum(date => days_interest_cents(balance_cents(loan, date), terms))
+}
+
+spec fn balance_cents(loan: Loan, date: Date) -> Int {
+  so_far = loan.sweeps.filter(sweep => sweep.date <= date)
+  loan.opening.units + so_far.sum(sweep => sweep.amount.units)
+}
+
 pub fn reconcile(loan: Loan, month: YearMonth, terms: Terms) -> Statement {
+  claim succeeds == reconciles(loan, month, terms)
+  claim if fails hold { is_true_reason(hold, loan, month, terms) }
+  claim never panics
   claim if succeeds {
     result.loan == loan and result.month == month and result.terms == terms
   }
@@ -62,8 +116,14 @@ pub fn reconcile(loan: Loan, month: YearMonth, terms: Terms) -> Statement {
   }
 
   var days = List<Day>()
-  for date in dates { days.push(work_out_day(loan, date, terms)) }
+  for at, date in dates {
+    invariant days.sum(day => day.interest.units)
+      == dates[..at].sum(done => days_interest_cents(balance_cents(loan, done), terms))
 
+    days.push(work_out_day(loan, date, terms))
+  }
+
+  prove days.sum(day => day.interest.units) == interest_cents(loan, month, terms)
   net_sweeps = to_money(total_cents(loan.sweeps))
   accrued = to_money(days.sum(day => i128(day.interest.units)))
   closing = to_money(i128(loan.opening.units) + net_sweeps.units + accrued.units)
@@ -76,6 +136,11 @@ pub fn reconcile(loan: Loan, month: YearMonth, terms: Terms) -> Statement {
 
 fn work_out_day(loan: Loan, date: Date, terms: Terms) -> Day {
   claim if succeeds { result.date == date and is_right_day(result, loan, terms) }
+  claim if day_fits(loan, date, terms) {
+    succeeds and result.interest.units == days_interest_cents(balance_cents(loan, date), terms)
+  } else {
+    fails :too_large
+  }
 
   swept = to_money(total_cents(loan.sweeps.filter(sweep => sweep.date == date)))
   so_far = total_cents(loan.sweeps.filter(sweep => sweep.date <= date))

@@ -48,6 +48,17 @@ test "a figure that's too large holds the statement back" {
   ) fails :too_large
 }
 
+test "one day's interest that's too large holds the statement back" {
+  loan = Loan { ..alpha(), opening: 0, sweeps: [sweep("2027-02-28", 10_000_000_000_000_000)] }
+  expect reconcile(loan, february, Terms { ..usual_terms, lending: 360_000 }) fails :too_large
+}
+
+test "sweeps that are only too large partway through their sum still reconcile" {
+  most = Money.units(Int.max_value())
+  sweeps = [most, most, -most, -most].map(amount => sweep("2027-02-01", amount))
+  expect reconcile(Loan { ..alpha(), opening: 0, sweeps }, february, usual_terms).closing == 0
+}
+
 type DayOfMonth = Int where 1 <= it <= 28
 
 // The model keeps a running balance, and rounds by the standard library.
