@@ -1,7 +1,6 @@
 // The mail that a finance contact gets: the month's totals, with the daily detail attached.
 import csv
 import smtp
-import unicode
 import ./interest { Money, Terms }
 import ./statement { Day, Statement }
 
@@ -14,6 +13,7 @@ pub data Letterhead { sender: smtp.Address, currency: Currency }
 pub fn compose(statement: Statement, letterhead: Letterhead) -> smtp.Mail {
   claim result.to.size == 1 and result.to[0].address == statement.loan.contact
   claim result.cc.is_empty() and result.bcc.is_empty()
+  claim is_body_for(result.text, statement, letterhead.currency)
   claim result.attachments.size == 1
     and is_sheet_for(result.attachments[0].bytes, statement, letterhead.currency)
 
@@ -32,36 +32,91 @@ pub fn compose(statement: Statement, letterhead: Letterhead) -> smtp.Mail {
   }
 }
 
+// Whether the text gives the statement's period, totals and terms, each on a line with its label.
+spec fn is_body_for(text: [u8], statement: Statement, currency: Str) -> Bool {
+  opaque
+  any lines: List<Text> {
+    text == joined(lines) and are_lines_for(lines, statement, currency)
+  }
+}
+
+spec fn joined(lines: [Text]) -> [u8] { lines.flat_map(line => line.bytes + "\n") }
+
+spec fn are_lines_for(lines: [Text], statement: Statement, currency: Str) -> Bool {
+  opaque
+  terms = statement.terms
+  owed = statement.closing.text().with_commas().trim_prefix("-")
+  lines.has("{statement.loan.name} ({statement.loan.id})")
+    and lines.has("{statement.month.first_day()} to {statement.month.last_day()}")
+    and has_total(lines, "Opening balance ", currency, statement.loan.opening)
+    and has_total(lines, "Net sweeps      ", currency, statement.net_sweeps)
+    and has_total(lines, "Accrued interest", currency, statement.interest)
+    and has_total(lines, "Closing balance ", currency, statement.closing)
+    and (if statement.closing > 0 {
+      lines.has("At month end, the pool owes you {currency} {owed}.")
+    })
+    and (if statement.closing < 0 {
+      lines.has("At month end, you owe the pool {currency} {owed}.")
+    })
+    and (if statement.closing == 0 { lines.has("At month end, nothing is owed either way.") })
+    and lines.has("Lending rate, while you are owed: {terms.lending}% a year")
+    and lines.has("Borrowing rate, while you owe: {terms.borrowing}% a year")
+    and lines.has(
+      "Day count: actual/{terms.days_in_year}, with each day rounded half-even to the cent"
+    )
+}
+
+spec fn has_total(lines: [Text], label: Str, currency: Str, amount: Money) -> Bool {
+  any width: Int {
+    lines.has("{label}  {currency}  {amount.text().with_commas().pad_start(width)}")
+  }
+}
+
 fn body(statement: Statement, currency: Str) -> Text {
-  totals = unicode.format_table(
-    [
-      ["Opening balance", currency, for_reading(statement.loan.opening)],
-      ["Net sweeps", currency, for_reading(statement.net_sweeps)],
-      ["Accrued interest", currency, for_reading(statement.interest)],
-      ["Closing balance", currency, for_reading(statement.closing)],
-    ],
-    [:left, :left, :right],
-  )
+  claim is_body_for(result, statement, currency)
+
+  lines = body_lines(statement, currency)
+  var text = ""
+  for at, line in lines {
+    invariant text == joined(lines[..at])
+
+    text.add("{line}\n")
+  }
+
+  text
+}
+
+fn body_lines(statement: Statement, currency: Str) -> List<Text> {
+  claim are_lines_for(result, statement, currency)
+
+  opening = for_reading(statement.loan.opening)
+  net_sweeps = for_reading(statement.net_sweeps)
+  accrued = for_reading(statement.interest)
+  closing = for_reading(statement.closing)
+  width = max(max(opening.size, net_sweeps.size), max(accrued.size, closing.size))
   terms = statement.terms
 
-  """
-    Intercompany loan statement
-    {statement.loan.name} ({statement.loan.id})
-    {statement.month.first_day()} to {statement.month.last_day()}
-
-    {totals}
-    {position(statement.closing, currency)}
-
-    A positive balance is owed to you, and a positive sweep went from you into the pool.
-    Interest accrues on each day's balance after its sweeps, and is added at month end.
-
-    Lending rate, while you are owed: {terms.lending}% a year
-    Borrowing rate, while you owe: {terms.borrowing}% a year
-    Day count: actual/{terms.days_in_year}, with each day rounded half-even to the cent
-
-    The attached sheet has the daily detail.
-
-    """
+  [
+    "Intercompany loan statement",
+    "{statement.loan.name} ({statement.loan.id})",
+    "{statement.month.first_day()} to {statement.month.last_day()}",
+    "",
+    "Opening balance   {currency}  {opening.pad_start(width)}",
+    "Net sweeps        {currency}  {net_sweeps.pad_start(width)}",
+    "Accrued interest  {currency}  {accrued.pad_start(width)}",
+    "Closing balance   {currency}  {closing.pad_start(width)}",
+    "",
+    position(statement.closing, currency),
+    "",
+    "A positive balance is owed to you, and a positive sweep went from you into the pool.",
+    "Interest accrues on each day's balance after its sweeps, and is added at month end.",
+    "",
+    "Lending rate, while you are owed: {terms.lending}% a year",
+    "Borrowing rate, while you owe: {terms.borrowing}% a year",
+    "Day count: actual/{terms.days_in_year}, with each day rounded half-even to the cent",
+    "",
+    "The attached sheet has the daily detail.",
+  ]
 }
 
 fn position(closing: Money, currency: Str) -> Text {
