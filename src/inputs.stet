@@ -14,6 +14,66 @@ pub type Loans = Map<Text, Loan>
 const balance_columns: List<Text> = ["subsidiary", "name", "contact", "opening"]
 const sweep_columns: List<Text> = ["subsidiary", "date", "amount"]
 
+// A row of a file as the claims see it, with the names of the file's columns.
+pub spec data Row { names: List<List<u8>>, cells: List<List<u8>> }
+
+// The rows below the header that aren't empty.
+pub spec fn rows_in(file: [u8]) -> [Row] {
+  table = csv.table_of(csv.without_bom(file, true), ',')
+  header = table.first() else return []
+  filled(header.map(name => name.trim().lower_ascii()), table[1..])
+}
+
+spec fn filled(names: [List<u8>], table: [List<List<u8>>]) -> [Row] {
+  table.filter(cells => not is_empty_row(cells)).map(cells => Row { names, cells })
+}
+
+spec fn is_empty_row(cells: [List<u8>]) -> Bool {
+  opaque
+  every text in cells {
+    every char in utf8_chars(text) { is_blank_char(char) }
+  }
+}
+
+// It's empty if the file has no such column.
+pub spec fn Row.cell(self, column: [u8]) -> [u8] {
+  opaque
+  at = @names.find_where(name => name == column) else return []
+  (@cells.get(at) else []).trim()
+}
+
+spec fn Row.amount(self, column: [u8]) -> Money? {
+  opaque
+  text = @cell(column)
+  if text.size <= 1 << 48 and is_utf8(text) { Money.read(text) } else { none }
+}
+
+spec fn Row.sweep(self) -> Sweep? {
+  Sweep { date: try time.parsed_date(@cell("date")), amount: try @amount("amount") }
+}
+
+// One item for each row that names this subsidiary, which is none if the row can't be read.
+pub spec fn sweeps_for(id: [u8], rows: [Row]) -> [Sweep?] {
+  rows.filter(row => row.cell("subsidiary") == id).map(row => row.sweep())
+}
+
+// Whether the loan has gained its own rows' sweeps, each once, and is otherwise as it was.
+pub spec fn has_gained(loan: Loan, was: Loan, id: [u8], rows: [Row]) -> Bool {
+  loan == Loan { ..was, sweeps: loan.sweeps }
+    and loan.sweeps.map(sweep => some(sweep))
+      == was.sweeps.map(sweep => some(sweep)) + sweeps_for(id, rows)
+}
+
+spec fn current(rows: csv.Reader) -> Row {
+  Row { names: rows.names.map(name => name.bytes), cells: rows.row.map(text => text.bytes) }
+}
+
+spec fn ahead(rows: csv.Reader) -> [Row] {
+  filled(rows.names.map(name => name.bytes), csv.table_of(rows.remaining(), ','))
+}
+
+spec fn is_open(rows: csv.Reader) -> Bool { rows.separator_byte() == ',' and not rows.is_exact() }
+
 pub fn read_balances(text: Str) -> Loans {
   var rows = open(text, balance_columns)
 
@@ -44,8 +104,34 @@ pub fn read_balances(text: Str) -> Loans {
 }
 
 pub fn add_sweeps(edit loans: Loans, text: Str) {
+  claim loans.keys() == (old loans).keys()
+  claim if succeeds {
+    every id, loan in loans {
+      (old loans).get(id) is some(was) and has_gained(loan, was, id, rows_in(text))
+    }
+  }
+
+  // No row is for nobody.
+  claim if succeeds {
+    every row in rows_in(text) {
+      any id, _ in loans { row.cell("subsidiary") == id }
+    }
+  }
+
   var rows = open(text, sweep_columns)
+  spec var done: List<Row> = []
   while next_row(edit rows) {
+    invariant is_open(rows) and rows_in(text) == done + ahead(rows)
+    invariant loans.keys() == (old loans).keys()
+    invariant every id, loan in loans {
+      (old loans).get(id) is some(was) and has_gained(loan, was, id, done)
+    }
+
+    invariant every row in done {
+      any id, _ in loans { row.cell("subsidiary") == id }
+    }
+
+    spec done = done + [current(rows)]
     edit loan = loans.get(cell(rows, "subsidiary"))
       else fail bad_cell(rows, "subsidiary", "in the balances file")
     date =
@@ -55,8 +141,24 @@ pub fn add_sweeps(edit loans: Loans, text: Str) {
 }
 
 fn open(text: Str, columns: [Text]) -> csv.Reader {
+  claim if succeeds { is_open(result) and ahead(result) == rows_in(text) }
+
   var rows = csv.named_reader(text, ',') catch e { fail bad_csv(e) }
+  spec header = rows.names
+  spec table = csv.table_of(csv.without_bom(text, true), ',')
+  proof csv.table_splits_at_first_record(rows.names, csv.without_bom(text, true), ',')
+  prove if table.size == 0 { csv.table_of(rows.remaining(), ',').size == 0 }
+  prove if table.size > 0 { csv.table_of(rows.remaining(), ',') == table[1..] }
+  prove if table.size > 0 { header.map(name => name.bytes) == table[0] }
+  spec rest = rows.remaining()
   rows.rename_columns(name => name.trim().lower_ascii()) catch e { fail bad_csv(e) }
+  prove rows.remaining() == rest
+  prove rows.names.size == header.size
+  prove every at in 0..header.size { rows.names[at] == header[at].bytes.trim().lower_ascii() }
+  prove if table.size > 0 {
+    rows.names.map(name => name.bytes) == table[0].map(name => name.trim().lower_ascii())
+  }
+
   if columns.first_where(name => not rows.names.has(name)) is some(missing) {
     fail mistake(rows, "there is no column \"{missing}\"")
   }
@@ -66,14 +168,31 @@ fn open(text: Str, columns: [Text]) -> csv.Reader {
 
 // Skips rows that have only commas, which a spreadsheet leaves where cells were cleared.
 fn next_row(edit rows: csv.Reader) -> Bool {
+  proved require is_open(rows)
+  claim is_open(rows) and rows.names == old rows.names
+  claim if succeeds {
+    ahead(old rows) == if result { [current(rows)] + ahead(rows) } else { [] }
+  }
+
   loop {
+    invariant is_open(rows) and rows.names == old rows.names and ahead(rows) == ahead(old rows)
+
+    spec was = rows
     has_row = rows.next() catch e { fail bad_csv(e) }
     if not has_row { return false }
+
+    prove csv.table_of(was.remaining(), ',')
+      == [current(rows).cells] + csv.table_of(rows.remaining(), ',')
+    prove is_empty_row(current(rows).cells) == rows.row.all(text => text.is_blank())
+    prove ahead(was)
+      == if is_empty_row(current(rows).cells) { ahead(rows) } else { [current(rows)] + ahead(rows) }
     if rows.row.any(text => not text.is_blank()) { return true }
   }
 }
 
 fn cell(rows: csv.Reader, column: Str) -> Str {
+  claim result == current(rows).cell(column)
+
   (rows.get(column) else panic("the columns were checked when the file was opened")).trim()
 }
 
@@ -88,6 +207,8 @@ fn label(rows: csv.Reader, column: Str) -> Text {
 }
 
 fn amount(rows: csv.Reader, column: Str) -> Money {
+  claim if succeeds { current(rows).amount(column) == result }
+
   text = cell(rows, column)
 
   // A spreadsheet that saves a large amount as 4.00638E+11 has already lost some of its digits.
