@@ -30,9 +30,11 @@ spec fn filled(names: [List<u8>], table: [List<List<u8>>]) -> [Row] {
 
 spec fn is_empty_row(cells: [List<u8>]) -> Bool {
   opaque
-  every text in cells {
-    every char in utf8_chars(text) { is_blank_char(char) }
-  }
+  every text in cells { is_blank(text) }
+}
+
+spec fn is_blank(text: [u8]) -> Bool {
+  every char in utf8_chars(text) { is_blank_char(char) }
 }
 
 // It's empty if the file has no such column.
@@ -50,6 +52,18 @@ spec fn Row.amount(self, column: [u8]) -> Money? {
 
 spec fn Row.sweep(self) -> Sweep? {
   Sweep { date: try time.parsed_date(@cell("date")), amount: try @amount("amount") }
+}
+
+// Whether the loan has what its row of the balances file says. Its sweeps are left open.
+pub spec fn is_loan_for(loan: Loan, row: Row) -> Bool {
+  opaque
+  has_closing = not is_blank(row.cell("closing"))
+  loan.id == row.cell("subsidiary")
+    and loan.name == row.cell("name")
+    and loan.contact.bytes() == row.cell("contact")
+    and loan.opening == row.amount("opening")
+    and (loan.booked_closing is not none) == has_closing
+    and if has_closing { loan.booked_closing == row.amount("closing") }
 }
 
 // One item for each row that names this subsidiary, which is none if the row can't be read.
@@ -75,6 +89,15 @@ spec fn ahead(rows: csv.Reader) -> [Row] {
 spec fn is_open(rows: csv.Reader) -> Bool { rows.separator_byte() == ',' and not rows.is_exact() }
 
 pub fn read_balances(text: Str) -> Loans {
+  claim if succeeds {
+    result.size == rows_in(text).size
+      and every at, entry in result.entry_list() { is_loan_for(entry.value, rows_in(text)[at]) }
+  }
+
+  claim if succeeds {
+    every id, loan in result { loan.id == id and loan.sweeps.is_empty() }
+  }
+
   var rows = open(text, balance_columns)
 
   // If it were ignored, a misspelled "closing" would turn off the comparison with the books.
@@ -84,11 +107,18 @@ pub fn read_balances(text: Str) -> Loans {
   }
 
   var loans = Loans()
+  spec var done: List<Row> = []
   while next_row(edit rows) {
+    invariant is_open(rows) and rows_in(text) == done + ahead(rows)
+    invariant loans.size == done.size
+      and every at, entry in loans.entry_list() { is_loan_for(entry.value, done[at]) }
+    invariant every id, loan in loans { loan.id == id and loan.sweeps.is_empty() }
+
+    spec done = done + [current(rows)]
     id = label(rows, "subsidiary")
     if loans.has(id) { fail mistake(rows, "subsidiary \"{id}\" is listed twice") }
 
-    has_closing = rows.get("closing") is some(closing) and not closing.is_blank()
+    has_closing = has_value(rows, "closing")
     loans[id] = Loan {
       id,
       name: label(rows, "name"),
@@ -194,6 +224,13 @@ fn cell(rows: csv.Reader, column: Str) -> Str {
   claim result == current(rows).cell(column)
 
   (rows.get(column) else panic("the columns were checked when the file was opened")).trim()
+}
+
+// For a column that may be blank or left out.
+fn has_value(rows: csv.Reader, column: Str) -> Bool {
+  claim result == not is_blank(current(rows).cell(column))
+
+  rows.names.has(column) and not cell(rows, column).is_blank()
 }
 
 // Text that goes into a mail's headers and the analyst's list.
