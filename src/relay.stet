@@ -24,14 +24,32 @@ pub type Delivery =
 const command_timeout = 5m
 const final_reply_timeout = 10m
 
-type Session { client: smtp.Client, body_ended: Bool = false }
+type Session { client: smtp.Client, body_ended: Bool = false, is_refused: Bool = false }
 
 type Stopped { reason: Text }
 
+// Whether the last thing that the relay said was a clear refusal.
+spec fn was_refused() -> Bool {
+  last smtp.Client.read(client, _, _) returned :failed(:refused) and 400 <= client.code <= 599
+}
+
 pub fn Relay.deliver(self, mail: smtp.Mail) -> Delivery {
   require mail.to.size == 1
-  claim if result is :accepted { smtp.Client.read returned :sent }
+  claim (result is :accepted) == (smtp.Client.read returned :sent)
+
+  // A relay has no mail until it gets the last line, which `end_data` writes.
+  claim if result is :not_sent(_) | :unusable(_) {
+    smtp.Client.end_data never called or was_refused()
+  }
+
+  claim if result is :unsure(_) { smtp.Client.end_data called and not was_refused() }
+
+  // It's tried once, for this recipient alone, and what's sent is this mail.
+  claim smtp.Client.new.calls.size <= 1
   claim before smtp.Client.new(_, _, recipients, _) { recipients == [mail.to[0].address] }
+  claim before smtp.Client.write_data(_, body, _) {
+    last smtp.Mail.write(written, _, _, text) returned _ and written == mail and body == text
+  }
 
   var message = ""
   mail.write(Clock.now(), codec.hex(Random.bytes(16)), edit message) catch e {
@@ -61,17 +79,25 @@ pub fn Relay.deliver(self, mail: smtp.Mail) -> Delivery {
 
 // Returns once the relay has accepted the message.
 fn Relay.converse(self, edit session: Session, message: Str) {
-  claim if succeeds { smtp.Client.read returned :sent }
+  proved require not session.body_ended and not session.is_refused
+  claim succeeds == (smtp.Client.read returned :sent)
+  claim session.body_ended == (smtp.Client.end_data called)
+  claim session.is_refused == was_refused()
 
   connection = net.connect(@peer.host, @peer.port)
   if @security is :tls { @secure(connection) }
 
   var step = smtp.Step.need_input, out = List<u8>()
   loop {
+    invariant not smtp.Client.read returned :sent
+    invariant session.body_ended == (smtp.Client.end_data called)
+    invariant session.is_refused == was_refused()
+    invariant if session.is_refused { step is :failed(_) }
+
     step = match step {
       :need_input => {
         timeout = if session.body_ended { final_reply_timeout } else { command_timeout }
-        next = tasks.limit_waits(timeout, () => exchange(connection, edit session.client, edit out))
+        next = tasks.limit_waits(timeout, () => session.exchange(connection, edit out))
         if next is :sent { break }
         next
       }
@@ -83,11 +109,7 @@ fn Relay.converse(self, edit session: Session, message: Str) {
         login = @login else panic("the client only signs in if there's a login")
         session.client.sign_in(login.user, login.password.expose(), edit out)
       }
-      :send_body => {
-        _ = session.client.write_data(message, edit out)
-        session.body_ended = true
-        session.client.end_data(edit out)
-      }
+      :send_body => session.send_body(message, edit out)
       :sent => panic("only a reply can accept the mail")
       :partly_sent => panic("a mail has only one recipient")
       :failed(failure) => fail Stopped { reason: describe(failure, session.client) }
@@ -98,16 +120,33 @@ fn Relay.converse(self, edit session: Session, message: Str) {
 }
 
 // Sends what's in `out`, and reads until the client has something new to say or do.
-fn exchange(connection: net.Conn, edit client: smtp.Client, edit out: List<u8>) -> smtp.Step {
-  claim if succeeds and result is :sent { smtp.Client.read returned :sent }
+fn Session.exchange(edit self, connection: net.Conn, edit out: List<u8>) -> smtp.Step {
+  proved require not @is_refused
+  claim (succeeds and result is :sent) == (smtp.Client.read returned :sent)
+  claim @is_refused == was_refused() and @body_ended == old @body_ended
+  claim if @is_refused { succeeds and result is :failed(_) }
 
   if not out.is_empty() { connection.add(out) }
   out.clear()
   loop {
     bytes = connection.next() else fail Stopped { reason: "the relay closed the connection" }
-    step = client.read(bytes, edit out)
+    step = @read(bytes, edit out)
     if step is not :need_input or not out.is_empty() { return step }
   }
+}
+
+fn Session.read(edit self, bytes: [u8], edit out: List<u8>) -> smtp.Step {
+  step = @client.read(bytes, edit out)
+
+  // The client also calls an odd 2xx code a refusal, though that relay may have taken the mail.
+  @is_refused = step is :failed(:refused) and 400 <= @client.code <= 599
+  step
+}
+
+fn Session.send_body(edit self, message: Str, edit out: List<u8>) -> smtp.Step {
+  _ = @client.write_data(message, edit out)
+  @body_ended = true
+  @client.end_data(edit out)
 }
 
 fn Relay.secure(self, connection: net.Conn) {
@@ -119,8 +158,7 @@ fn Relay.secure(self, connection: net.Conn) {
 
 // Once the mail's last line may have left, only a clear refusal shows that it wasn't sent.
 fn Session.outcome_of(self, reason: Str) -> Delivery {
-  was_refused = 400 <= @client.code <= 599
-  if @body_ended and not was_refused { return :unsure(reason) }
+  if @body_ended and not @is_refused { return :unsure(reason) }
   if @client.has_sent_mail_command { :not_sent(reason) } else { :unusable(reason) }
 }
 

@@ -57,9 +57,8 @@ fn outcome_after(replies: [Text]) -> Delivery {
     else panic("it's valid")
   var session = Session { client }, out = List<u8>()
   for reply in replies {
-    if session.client.read("{reply}\r\n", edit out) is :send_body {
-      _ = session.client.end_data(edit out)
-      session.body_ended = true
+    if session.read("{reply}\r\n", edit out) is :send_body {
+      _ = session.send_body("Hello", edit out)
     }
   }
 
@@ -76,4 +75,5 @@ test "the outcome depends on how far the mail got" {
   expect outcome_after(up_to_body) == :unsure("why")
   expect outcome_after(up_to_body + ["nonsense"]) == :unsure("why")
   expect outcome_after(up_to_body + ["299 odd"]) == :unsure("why")
+  expect outcome_after(up_to_body + ["451-half of a reply"]) == :unsure("why")
 }
