@@ -33,6 +33,10 @@ spec fn was_refused() -> Bool {
   last smtp.Client.read(client, _, _) returned :failed(:refused) and 400 <= client.code <= 599
 }
 
+spec fn is_protected(relay: Relay) -> Bool {
+  relay.security is :plain or Tls.connect returned :secured
+}
+
 pub fn Relay.deliver(self, mail: smtp.Mail) -> Delivery {
   require mail.to.size == 1
   claim (result is :accepted) == (smtp.Client.read returned :sent)
@@ -50,6 +54,10 @@ pub fn Relay.deliver(self, mail: smtp.Mail) -> Delivery {
   claim before smtp.Client.write_data(_, body, _) {
     last smtp.Mail.write(written, _, _, text) returned _ and written == mail and body == text
   }
+
+  // Unless the analyst chose plain, TLS is up before the mail or the password is given out.
+  claim before smtp.Client.write_data(_, _, _) { is_protected(self) }
+  claim before smtp.Client.sign_in(_, _, _, _) { is_protected(self) }
 
   var message = ""
   mail.write(Clock.now(), codec.hex(Random.bytes(16)), edit message) catch e {
@@ -80,6 +88,7 @@ pub fn Relay.deliver(self, mail: smtp.Mail) -> Delivery {
 // Returns once the relay has accepted the message.
 fn Relay.converse(self, edit session: Session, message: Str) {
   proved require not session.body_ended and not session.is_refused
+  proved require if @security is :starttls { session.client.is_waiting_for_tls() }
   claim succeeds == (smtp.Client.read returned :sent)
   claim session.body_ended == (smtp.Client.end_data called)
   claim session.is_refused == was_refused()
@@ -93,6 +102,8 @@ fn Relay.converse(self, edit session: Session, message: Str) {
     invariant session.body_ended == (smtp.Client.end_data called)
     invariant session.is_refused == was_refused()
     invariant if session.is_refused { step is :failed(_) }
+    invariant is_protected(self)
+      or (session.client.is_waiting_for_tls() and step is not :sign_in | :send_body)
 
     step = match step {
       :need_input => {
@@ -125,6 +136,9 @@ fn Session.exchange(edit self, connection: net.Conn, edit out: List<u8>) -> smtp
   claim (succeeds and result is :sent) == (smtp.Client.read returned :sent)
   claim @is_refused == was_refused() and @body_ended == old @body_ended
   claim if @is_refused { succeeds and result is :failed(_) }
+  claim if succeeds and (old self).client.is_waiting_for_tls() {
+    @client.is_waiting_for_tls() and result is not :sign_in | :send_body
+  }
 
   if not out.is_empty() { connection.add(out) }
   out.clear()
