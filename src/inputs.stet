@@ -56,7 +56,6 @@ spec fn Row.sweep(self) -> Sweep? {
 
 // Whether the loan has what its row of the balances file says. Its sweeps are left open.
 pub spec fn is_loan_for(loan: Loan, row: Row) -> Bool {
-  opaque
   has_closing = not is_blank(row.cell("closing"))
   loan.id == row.cell("subsidiary")
     and loan.name == row.cell("name")
@@ -78,6 +77,28 @@ pub spec fn has_gained(loan: Loan, was: Loan, id: [u8], rows: [Row]) -> Bool {
       == was.sweeps.map(sweep => some(sweep)) + sweeps_for(id, rows)
 }
 
+// Whether these are the loans in the two files, with every sweep on the loan that its row names.
+pub spec fn are_loans_in(loans: Loans, balances: [u8], sweeps: [u8]) -> Bool {
+  opaque
+  are_balances_in(loans, balances)
+    and (every id, loan in loans {
+      loan.sweeps.map(sweep => some(sweep)) == sweeps_for(id, rows_in(sweeps))
+    })
+    and (every row in rows_in(sweeps) {
+      any id, _ in loans { row.cell("subsidiary") == id }
+    })
+}
+
+pub spec fn are_balances_in(loans: Loans, balances: [u8]) -> Bool {
+  rows = rows_in(balances)
+  loans.size == rows.size
+    and every at, entry in loans.entry_list() { is_loan_for(entry.value, rows[at]) }
+}
+
+pub spec fn are_by_id(loans: Loans) -> Bool {
+  every id, loan in loans { loan.id == id }
+}
+
 spec fn current(rows: csv.Reader) -> Row {
   Row { names: rows.names.map(name => name.bytes), cells: rows.row.map(text => text.bytes) }
 }
@@ -89,11 +110,7 @@ spec fn ahead(rows: csv.Reader) -> [Row] {
 spec fn is_open(rows: csv.Reader) -> Bool { rows.separator_byte() == ',' and not rows.is_exact() }
 
 pub fn read_balances(text: Str) -> Loans {
-  claim if succeeds {
-    result.size == rows_in(text).size
-      and every at, entry in result.entry_list() { is_loan_for(entry.value, rows_in(text)[at]) }
-  }
-
+  claim if succeeds { are_balances_in(result, text) }
   claim if succeeds {
     every id, loan in result { loan.id == id and loan.sweeps.is_empty() }
   }
@@ -145,6 +162,14 @@ pub fn add_sweeps(edit loans: Loans, text: Str) {
   claim if succeeds {
     every row in rows_in(text) {
       any id, _ in loans { row.cell("subsidiary") == id }
+    }
+  }
+
+  claim every balances: List<u8> {
+    if succeeds
+        and are_balances_in(old loans, balances)
+        and (every _, loan in old loans { loan.sweeps.is_empty() }) {
+      are_loans_in(loans, balances, text)
     }
   }
 

@@ -10,12 +10,22 @@ pub type Currency = Text
 // What is the same on every statement.
 pub data Letterhead { sender: smtp.Address, currency: Currency }
 
+// Whether the mail is this statement, addressed to its contact alone.
+pub spec fn is_mail_for(mail: smtp.Mail, statement: Statement, letterhead: Letterhead) -> Bool {
+  mail.sender.address == letterhead.sender
+    and mail.to.size == 1
+    and mail.to[0].address == statement.loan.contact
+    and mail.cc.is_empty()
+    and mail.bcc.is_empty()
+    and mail.subject == "Intercompany loan statement for {statement.month}: {statement.loan.name}"
+    and is_body_for(mail.text, statement, letterhead.currency)
+    and mail.html is none
+    and mail.attachments.size == 1
+    and is_sheet_for(mail.attachments[0].bytes, statement, letterhead.currency)
+}
+
 pub fn compose(statement: Statement, letterhead: Letterhead) -> smtp.Mail {
-  claim result.to.size == 1 and result.to[0].address == statement.loan.contact
-  claim result.cc.is_empty() and result.bcc.is_empty()
-  claim is_body_for(result.text, statement, letterhead.currency)
-  claim result.attachments.size == 1
-    and is_sheet_for(result.attachments[0].bytes, statement, letterhead.currency)
+  claim is_mail_for(result, statement, letterhead)
 
   smtp.Mail {
     sender: smtp.Mailbox { name: "", address: letterhead.sender },

@@ -20,8 +20,14 @@ type Tally { mailed: Int = 0, unsent: Int = 0, unsure: Int = 0 }
 
 // The only way out to the network is with a Statement, and every Statement reconciles.
 claim never uses network except [mail_statement]
+claim never uses mail_statement except [run]
 
 fn main() -> u8 {
+  claim run.calls.size <= 1
+  claim before run(options) {
+    last cli.read<Options>(_, _, _, _, _) returned given and identical(given, options)
+  }
+
   options = cli.read<Options>("pool-statements", reject_repeats: true) catch e {
     return cli.report(e)
   }
@@ -45,8 +51,26 @@ fn list(line: Str) {
   }
 }
 
+spec fn is_as_asked(statement: Statement, options: Options) -> Bool {
+  statement.month == options.month
+    and statement.terms.lending == options.lending_rate.percent
+    and statement.terms.borrowing == options.borrowing_rate.percent
+    and statement.terms.days_in_year == options.day_count
+}
+
 fn run(options: Options) -> u8 {
   claim if options.dry_run { mail_statement never called }
+
+  // What's mailed is a loan from the files, with the month and the terms that the analyst gave.
+  claim before mail_statement(statement, letterhead, _) {
+    last read_loans(_) returned loans
+      and loans.get(statement.loan.id) == statement.loan
+      and is_as_asked(statement, options)
+      and letterhead.sender == options.from.address
+      and letterhead.currency == options.currency
+  }
+
+  claim before read_loans(given) { identical(given, options) }
 
   relay = Relay { peer: options.relay, security: options.security, login: read_login(options) }
   loans = select(read_loans(options), options.only)
@@ -81,6 +105,18 @@ fn read_login(options: Options) -> Login? {
 }
 
 fn read_loans(options: Options) -> Loans {
+  claim if succeeds {
+    any io.read_text(first, _) returned balances {
+      any io.read_text(second, _) returned sweeps {
+        first == options.balances.path()
+          and second == options.sweeps.path()
+          and inputs.are_loans_in(result, balances, sweeps)
+      }
+    }
+  }
+
+  claim if succeeds { inputs.are_by_id(result) }
+
   var loans = read_file(options.balances, text => inputs.read_balances(text))
   read_file(options.sweeps, text => inputs.add_sweeps(edit loans, text))
   loans
@@ -95,6 +131,12 @@ fn read_file<T: Owned>(file: cli.File, parse: fn(Str) -> T fails Mistake) -> T {
 
 // With no ids, selects every loan.
 fn select(take loans: Loans, ids: [Text]) -> Loans {
+  claim if succeeds {
+    every id: Text {
+      result.get(id) == if ids.is_empty() or ids.has(id) { (old loans).get(id) } else { none }
+    }
+  }
+
   if ids.first_where(id => not loans.has(id)) is some(unknown) {
     fail BadInput { message: "--only: subsidiary \"{unknown}\" isn't in the balances file" }
   }
@@ -105,6 +147,13 @@ fn select(take loans: Loans, ids: [Text]) -> Loans {
 
 // Returns the statements that reconcile, and lists the others.
 fn reconcile_all(loans: Loans, options: Options) -> List<Statement> {
+  proved require inputs.are_by_id(loans)
+  claim if succeeds {
+    every statement in result {
+      loans.get(statement.loan.id) == statement.loan and is_as_asked(statement, options)
+    }
+  }
+
   var statements = List<Statement>()
   for _, loan in loans {
     statements.push(statement.reconcile(loan, options.month, options.terms())) catch hold {
@@ -139,12 +188,9 @@ fn mail_all(statements: [Statement], letterhead: Letterhead, relay: Relay) -> Ta
 }
 
 fn mail_statement(statement: Statement, letterhead: Letterhead, relay: Relay) -> Delivery {
-  claim before Relay.deliver(_, mail) {
-    mail.to.size == 1
-      and mail.to[0].address == statement.loan.contact
-      and mail.cc.is_empty()
-      and mail.bcc.is_empty()
-  }
+  claim before Relay.deliver(_, mail) { letter.is_mail_for(mail, statement, letterhead) }
+  claim Relay.deliver.calls.size == 1 and last Relay.deliver returned result
+  claim never uses network except [Relay.deliver]
 
   relay.deliver(letter.compose(statement, letterhead))
 }
