@@ -5,7 +5,7 @@ import settings
 import system
 import ./inputs { Loans, Mistake }
 import ./letter { Letterhead }
-import ./listing
+import ./listing { Entry }
 import ./options { Options }
 import ./relay { Delivery, Login, Relay }
 import ./statement { Statement }
@@ -46,9 +46,17 @@ fn report(exit_code: u8, message: Str) -> u8 {
 
 // The list is the only record of who was mailed, so the run stops if it can't be written.
 fn list(line: Str) {
+  claim if succeeds { io.printed() == "{line}\n".bytes }
+
   io.write_stdout("{line}\n") catch e {
     fail ListLost { message: "stopped, since this line couldn't be listed ({e}): {line}" }
   }
+}
+
+fn list_entry(entry: Entry) {
+  claim if succeeds { io.printed() == "{entry.line()}\n".bytes }
+
+  list(entry.line())
 }
 
 spec fn is_as_asked(statement: Statement, options: Options) -> Bool {
@@ -78,7 +86,7 @@ fn run(options: Options) -> u8 {
   held = loans.size - statements.size
 
   if options.dry_run {
-    for statement in statements { list(listing.ready(statement)) }
+    for statement in statements { list_entry(:ready(statement)) }
     list("{statements.size} ready, {held} held back")
   } else {
     tally = mail_all(statements, options.letterhead(), relay)
@@ -157,7 +165,7 @@ fn reconcile_all(loans: Loans, options: Options) -> List<Statement> {
   var statements = List<Statement>()
   for _, loan in loans {
     statements.push(statement.reconcile(loan, options.month, options.terms())) catch hold {
-      list(listing.held(loan, hold))
+      list_entry(:held(loan, hold))
     }
   }
 
@@ -175,7 +183,7 @@ fn mail_all(statements: [Statement], letterhead: Letterhead, relay: Relay) -> Ta
       :not_sent("not tried, since the relay can't be used")
     }
 
-    list(listing.delivered(statement, delivery))
+    list_entry(:delivered(statement, delivery))
     if delivery is :unusable(_) { is_usable = false }
     match delivery {
       :accepted => tally.mailed += 1
