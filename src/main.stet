@@ -8,7 +8,7 @@ import ./letter { Letterhead }
 import ./listing { Entry }
 import ./options { Options }
 import ./relay { Delivery, Login, Relay }
-import ./statement { Statement }
+import ./statement { Statement, is_true_reason, reconciles }
 
 const exit_held: u8 = 1
 const exit_bad_input: u8 = 2
@@ -20,7 +20,9 @@ type Tally { mailed: Int = 0, unsent: Int = 0, unsure: Int = 0 }
 
 // The only way out to the network is with a Statement, and every Statement reconciles.
 claim never uses network except [mail_statement]
-claim never uses mail_statement except [run]
+claim never uses mail_statement except [issue_all]
+claim never uses list_entry except [issue_all]
+claim never uses issue_all except [run]
 
 fn main() -> u8 {
   claim run.calls.size <= 1
@@ -67,26 +69,91 @@ spec fn is_as_asked(statement: Statement, options: Options) -> Bool {
 }
 
 fn run(options: Options) -> u8 {
+  // The loans in the analyst's files, or those that --only names, are issued once.
+  claim issue_all.calls.size <= 1
+  claim if succeeds { last issue_all returned result }
+  claim before issue_all(loans, given, _) {
+    identical(given, options)
+      and last read_loans(named) returned in_files
+      and identical(named, options)
+      and are_selected(loans, in_files, options.only)
+  }
+
+  relay = Relay { peer: options.relay, security: options.security, login: read_login(options) }
+  issue_all(select(read_loans(options), options.only), options, relay)
+}
+
+spec fn is_listed(id: Str) -> Bool {
+  any list_entry(entry) returned _ { entry.id() == id }
+}
+
+spec fn is_tried(id: Str) -> Bool {
+  any mail_statement(statement, _, _) returned _ { statement.loan.id == id }
+}
+
+spec fn is_true_delivery(statement: Statement, delivery: Delivery) -> Bool {
+  (last mail_statement(tried, _, _) returned outcome and tried == statement and outcome == delivery)
+    or (delivery is :not_sent(_)
+      and mail_statement returned :unusable(_)
+      and not is_tried(statement.loan.id))
+}
+
+// Reconciles, mails and lists each loan, and returns the exit code.
+fn issue_all(loans: Loans, options: Options, relay: Relay) -> u8 {
+  proved require inputs.are_by_id(loans)
   claim if options.dry_run { mail_statement never called }
 
-  // What's mailed is a loan from the files, with the month and the terms that the analyst gave.
+  // What's mailed is one of these loans, with the month and the terms that the analyst gave.
   claim before mail_statement(statement, letterhead, _) {
-    last read_loans(_) returned loans
-      and loans.get(statement.loan.id) == statement.loan
+    loans.get(statement.loan.id) == statement.loan
       and is_as_asked(statement, options)
       and letterhead.sender == options.from.address
       and letterhead.currency == options.currency
   }
 
-  claim before read_loans(given) { identical(given, options) }
+  // Nobody is mailed twice, or after being listed.
+  claim before mail_statement(statement, _, _) {
+    not is_tried(statement.loan.id) and not is_listed(statement.loan.id)
+  }
 
-  relay = Relay { peer: options.relay, security: options.security, login: read_login(options) }
-  loans = select(read_loans(options), options.only)
+  // An interrupted run leaves at most one mail unlisted.
+  claim before mail_statement(_, _, _) {
+    every mail_statement(earlier, _, _) returned _ { is_listed(earlier.loan.id) }
+  }
+
+  // Each subsidiary is listed once.
+  claim before list_entry(entry) { loans.has(entry.id()) and not is_listed(entry.id()) }
+  claim if succeeds {
+    every id, _ in loans { is_listed(id) }
+  }
+
+  // What's listed is true. So a loan that reconciles is tried, unless the relay proved unusable.
+  claim before list_entry(entry) {
+    match entry {
+      :held(loan, hold) => loans.get(loan.id) == loan
+        and not reconciles(loan, options.month, options.terms())
+        and is_true_reason(hold, loan, options.month, options.terms())
+        and not is_tried(loan.id)
+      :ready(statement) => options.dry_run
+        and loans.get(statement.loan.id) == statement.loan
+        and is_as_asked(statement, options)
+      :delivered(statement, delivery) => is_true_delivery(statement, delivery)
+    }
+  }
+
   statements = reconcile_all(loans, options)
   held = loans.size - statements.size
 
   if options.dry_run {
-    for statement in statements { list_entry(:ready(statement)) }
+    for at, statement in statements {
+      invariant every later in at..statements.size { not is_listed(statements[later].loan.id) }
+      invariant every id, _ in loans {
+        is_listed(id) or any later in at..statements.size { statements[later].loan.id == id }
+      }
+
+      list_entry(:ready(statement))
+    }
+
     list("{statements.size} ready, {held} held back")
   } else {
     tally = mail_all(statements, options.letterhead(), relay)
@@ -138,12 +205,14 @@ fn read_file<T: Owned>(file: cli.File, parse: fn(Str) -> T fails Mistake) -> T {
 }
 
 // With no ids, selects every loan.
-fn select(take loans: Loans, ids: [Text]) -> Loans {
-  claim if succeeds {
-    every id: Text {
-      result.get(id) == if ids.is_empty() or ids.has(id) { (old loans).get(id) } else { none }
-    }
+spec fn are_selected(selected: Loans, loans: Loans, ids: [Text]) -> Bool {
+  every id: Text {
+    selected.get(id) == if ids.is_empty() or ids.has(id) { loans.get(id) } else { none }
   }
+}
+
+fn select(take loans: Loans, ids: [Text]) -> Loans {
+  claim if succeeds { are_selected(result, old loans, ids) }
 
   if ids.first_where(id => not loans.has(id)) is some(unknown) {
     fail BadInput { message: "--only: subsidiary \"{unknown}\" isn't in the balances file" }
@@ -151,6 +220,13 @@ fn select(take loans: Loans, ids: [Text]) -> Loans {
 
   if not ids.is_empty() { loans.retain((id, _) => ids.has(id)) }
   loans
+}
+
+spec fn are_distinct(statements: [Statement]) -> Bool {
+  opaque
+  every later in 0..statements.size {
+    every earlier in 0..later { statements[earlier].loan.id != statements[later].loan.id }
+  }
 }
 
 // Returns the statements that reconcile, and lists the others.
@@ -162,8 +238,27 @@ fn reconcile_all(loans: Loans, options: Options) -> List<Statement> {
     }
   }
 
+  claim if succeeds { are_distinct(result) }
+  claim if succeeds {
+    every statement in result { not is_listed(statement.loan.id) }
+  }
+
+  claim if succeeds {
+    every id, _ in loans {
+      is_listed(id) or result.any(statement => statement.loan.id == id)
+    }
+  }
+
   var statements = List<Statement>()
   for _, loan in loans {
+    invariant are_distinct(statements)
+    invariant every statement in statements { not _rest.has(statement.loan.id) }
+    invariant every statement in statements { not is_listed(statement.loan.id) }
+    invariant every list_entry(entry) returned _ { not _rest.has(entry.id()) }
+    invariant every id, _ in loans {
+      _rest.has(id) or is_listed(id) or statements.any(statement => statement.loan.id == id)
+    }
+
     statements.push(statement.reconcile(loan, options.month, options.terms())) catch hold {
       list_entry(:held(loan, hold))
     }
@@ -174,8 +269,20 @@ fn reconcile_all(loans: Loans, options: Options) -> List<Statement> {
 
 // Lists each statement as soon as its fate is known, so that an interrupted run leaves a record.
 fn mail_all(statements: [Statement], letterhead: Letterhead, relay: Relay) -> Tally {
+  proved require are_distinct(statements)
+  claim if succeeds {
+    every statement in statements { is_listed(statement.loan.id) }
+  }
+
   var tally = Tally {}, is_usable = true
-  for statement in statements {
+  for at, statement in statements {
+    invariant every done in 0..at { is_listed(statements[done].loan.id) }
+    invariant every later in at..statements.size {
+      not is_listed(statements[later].loan.id) and not is_tried(statements[later].loan.id)
+    }
+
+    invariant is_usable or mail_statement returned :unusable(_)
+
     // Repeating a wrong password for every subsidiary could lock the account.
     delivery: Delivery = if is_usable {
       mail_statement(statement, letterhead, relay)
