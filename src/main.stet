@@ -26,6 +26,9 @@ claim never uses issue_all except [run]
 
 fn main() -> u8 {
   claim run.calls.size <= 1
+  claim every run(_) returned exit_code { result == exit_code }
+  claim if run failed BadInput(_) { result == 2 and issue_all never called }
+  claim if run failed ListLost(_) { result == 3 }
   claim before run(options) {
     last cli.read<Options>(_, _, _, _, _) returned given and identical(given, options)
   }
@@ -87,6 +90,16 @@ spec fn is_listed(id: Str) -> Bool {
   any list_entry(entry) returned _ { entry.id() == id }
 }
 
+spec fn is_any_held() -> Bool {
+  any list_entry(entry) returned _ { entry is :held(_, _) }
+}
+
+spec fn is_any_unmailed() -> Bool {
+  any list_entry(entry) returned _ {
+    entry is :delivered(_, delivery) and delivery is not :accepted
+  }
+}
+
 spec fn is_tried(id: Str) -> Bool {
   any mail_statement(statement, _, _) returned _ { statement.loan.id == id }
 }
@@ -139,6 +152,10 @@ fn issue_all(loans: Loans, options: Options, relay: Relay) -> u8 {
         and is_as_asked(statement, options)
       :delivered(statement, delivery) => is_true_delivery(statement, delivery)
     }
+  }
+
+  claim if succeeds {
+    result == if is_any_unmailed() { 3 } else if is_any_held() { 1 } else { 0 }
   }
 
   statements = reconcile_all(loans, options)
@@ -240,6 +257,10 @@ fn reconcile_all(loans: Loans, options: Options) -> List<Statement> {
 
   claim if succeeds { are_distinct(result) }
   claim if succeeds {
+    (result.size < loans.size) == is_any_held() and not is_any_unmailed()
+  }
+
+  claim if succeeds {
     every statement in result { not is_listed(statement.loan.id) }
   }
 
@@ -250,7 +271,10 @@ fn reconcile_all(loans: Loans, options: Options) -> List<Statement> {
   }
 
   var statements = List<Statement>()
+  spec var done = 0
   for _, loan in loans {
+    invariant statements.size <= done and done + _rest.size() == loans.size
+    invariant (statements.size < done) == is_any_held() and not is_any_unmailed()
     invariant are_distinct(statements)
     invariant every statement in statements { not _rest.has(statement.loan.id) }
     invariant every statement in statements { not is_listed(statement.loan.id) }
@@ -259,6 +283,7 @@ fn reconcile_all(loans: Loans, options: Options) -> List<Statement> {
       _rest.has(id) or is_listed(id) or statements.any(statement => statement.loan.id == id)
     }
 
+    spec done += 1
     statements.push(statement.reconcile(loan, options.month, options.terms())) catch hold {
       list_entry(:held(loan, hold))
     }
@@ -271,6 +296,10 @@ fn reconcile_all(loans: Loans, options: Options) -> List<Statement> {
 fn mail_all(statements: [Statement], letterhead: Letterhead, relay: Relay) -> Tally {
   proved require are_distinct(statements)
   claim if succeeds {
+    (result.mailed < statements.size) == is_any_unmailed() and not is_any_held()
+  }
+
+  claim if succeeds {
     every statement in statements { is_listed(statement.loan.id) }
   }
 
@@ -281,6 +310,8 @@ fn mail_all(statements: [Statement], letterhead: Letterhead, relay: Relay) -> Ta
       not is_listed(statements[later].loan.id) and not is_tried(statements[later].loan.id)
     }
 
+    invariant tally.mailed <= at
+    invariant (tally.mailed < at) == is_any_unmailed() and not is_any_held()
     invariant is_usable or mail_statement returned :unusable(_)
 
     // Repeating a wrong password for every subsidiary could lock the account.
