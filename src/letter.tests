@@ -1,9 +1,13 @@
-import ./samples { address, alpha, february, usual_terms }
+import ./samples { address, alpha, february, sweep, usual_terms }
 import ./statement { Loan }
 
-fn letter_for(loan: Loan) -> smtp.Mail {
+fn letter_for(loan: Loan, terms: Terms = usual_terms) -> smtp.Mail {
   letterhead = Letterhead { sender: address("treasury@group.example"), currency: "EUR" }
-  compose(statement.reconcile(loan, february, usual_terms), letterhead)
+  compose(statement.reconcile(loan, february, terms), letterhead)
+}
+
+fn sheet_lines(mail: smtp.Mail) -> List<Text> {
+  csv.rows(mail.attachments[0].bytes.utf8_lossy(), ',').map(cells => cells.join(","))
 }
 
 test "the mail gives the month's totals and terms" {
@@ -40,7 +44,7 @@ test "the sheet has a row for each day, between the opening and the closing bala
   mail = letter_for(alpha())
   expect mail.attachments.map(file => file.name) == ["loan-statement-DE01-2027-02.csv"]
 
-  lines = csv.rows(mail.attachments[0].bytes.utf8_lossy(), ',').map(cells => cells.join(","))
+  lines = sheet_lines(mail)
   expect lines.size == 4 + 28
   expect lines[0] == "Date,Sweeps (EUR),Balance (EUR),Rate (% a year),Interest (EUR)"
   expect lines[1] == "Opening,,10000.00,,"
@@ -49,4 +53,24 @@ test "the sheet has a row for each day, between the opening and the closing bala
   expect lines[21] == "2027-02-20,5000.00,0.00,,0.00"
   expect lines[30] == "Total,-10000.00,,,-1.00"
   expect lines[31] == "Closing,,-1.00,,"
+}
+
+test "a 365-day year shows in the mail's terms and totals, and on each day of its sheet" {
+  // It's owed 1,000,000 for 9 days, at 98.63 a day, and owes that for 19, at 197.26 a day.
+  loan = Loan { ..alpha(), opening: 1_000_000, sweeps: [sweep("2027-02-10", -2_000_000)] }
+  mail = letter_for(loan, Terms { ..usual_terms, days_in_year: 365 })
+  expect mail.text.contains("""
+    Opening balance   EUR   1,000,000.00
+    Net sweeps        EUR  -2,000,000.00
+    Accrued interest  EUR      -2,860.27
+    Closing balance   EUR  -1,002,860.27
+
+    At month end, you owe the pool EUR 1,002,860.27.
+    """)
+  expect mail.text.contains("Day count: actual/365,") and not mail.text.contains("360")
+
+  lines = sheet_lines(mail)
+  expect lines[10] == "2027-02-09,0.00,1000000.00,3.6000,98.63"
+  expect lines[11] == "2027-02-10,-2000000.00,-1000000.00,7.2000,-197.26"
+  expect lines[30..] == ["Total,-2000000.00,,,-2860.27", "Closing,,-1002860.27,,"]
 }

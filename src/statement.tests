@@ -1,4 +1,4 @@
-import ./interest { Percent }
+import ./interest { DaysInYear, Percent }
 import ./samples { alpha, february, sweep, usual_terms }
 
 test "the rate follows the balance after each day's sweeps, in whatever order they come" {
@@ -67,6 +67,7 @@ test "matches a simple model" (
   moves: List<(DayOfMonth, i32)>,
   lending: i32,
   borrowing: i32,
+  days_in_year: DaysInYear,
 ) {
   var balance = Int(opening), accrued = 0
   for day in 1..=28 {
@@ -75,14 +76,14 @@ test "matches a simple model" (
     }
 
     rate = if balance > 0 { lending } else { borrowing }
-    accrued += balance.mul_div(rate, 360_000_000, :half_even) else panic("it's small")
+    accrued += balance.mul_div(rate, days_in_year * 1_000_000, :half_even) else panic("it's small")
   }
 
   sweeps = moves.map(((day, cents)) => sweep("2027-02-{day.zero_pad(2)}", Money.units(cents)))
   terms = Terms {
     lending: Percent.units(lending),
     borrowing: Percent.units(borrowing),
-    days_in_year: 360,
+    days_in_year,
   }
 
   found = reconcile(Loan { ..alpha(), opening: Money.units(opening), sweeps }, february, terms)
