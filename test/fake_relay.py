@@ -1,16 +1,31 @@
 """An SMTP relay on the loopback address, and a way to run the built program against it."""
 import base64
+import collections
 import email
 import email.policy
 import os
+import socket
 import socketserver
 import subprocess
 import threading
+
+# On one connection, counted from 1, the relay says these bytes in place of a reply, and hangs up.
+Fault = collections.namedtuple("Fault", "connection stage last_words")
 
 
 class Session(socketserver.BaseRequestHandler):
     def reply(self, text):
         self.request.sendall(text.encode() + b"\r\n")
+
+    def answer(self, stage, usual):
+        """Gives the usual reply, unless the relay's fault is at this stage of this connection."""
+        fault = self.server.fault
+        if fault and (fault.connection, fault.stage) == (self.number, stage):
+            self.request.sendall(fault.last_words)
+            self.request.shutdown(socket.SHUT_WR)
+            self.lines.read()  # Closing with unread input could lose the last words.
+            raise OSError("the relay hung up")
+        self.reply(usual)
 
     def secure(self):
         self.request = self.server.tls.wrap_socket(self.request, server_side=True)
@@ -18,6 +33,7 @@ class Session(socketserver.BaseRequestHandler):
 
     def handle(self):
         self.server.connections += 1
+        self.number = self.server.connections
         self.request.settimeout(30)
         try:
             self.converse()
@@ -31,12 +47,12 @@ class Session(socketserver.BaseRequestHandler):
         self.lines = self.request.makefile("rb")
         if relay.implicit_tls:
             self.secure()
-        self.reply("220 ready")
+        self.answer("greeting", "220 ready")
         recipients = []
         while line := self.lines.readline().decode().strip():
             verb = line.split()[0]
             if verb == "EHLO":
-                self.reply("250-hello\r\n" + ("250-STARTTLS\r\n" if relay.tls else "") + "250 AUTH PLAIN")
+                self.answer(verb, "250-hello\r\n" + ("250-STARTTLS\r\n" if relay.tls else "") + "250 AUTH PLAIN")
             elif verb == "STARTTLS":
                 self.reply("220 go on")
                 self.secure()
@@ -45,13 +61,13 @@ class Session(socketserver.BaseRequestHandler):
                 self.reply("235 ok" if relay.logins[-1] == b"\0ann\0right" else "535 wrong password")
             elif verb == "RCPT":
                 recipients.append(line[line.index("<") + 1 : line.index(">")])
-                self.reply("550 no such\x1b user" if recipients[-1].startswith("gone@") else "250 ok")
+                self.answer(verb, "550 no such\x1b user" if recipients[-1].startswith("gone@") else "250 ok")
             elif verb == "DATA":
-                self.reply("354 go on")
+                self.answer(verb, "354 go on")
                 relay.mails.append((recipients, self.read_message()))
-                self.reply("250 queued")
+                self.answer("end", "250 queued")
             else:
-                self.reply("250 ok")
+                self.answer(verb, "250 ok")
 
     def read_message(self):
         message = []
@@ -62,10 +78,10 @@ class Session(socketserver.BaseRequestHandler):
         raise OSError("the message broke off")
 
 
-def run(arguments, tls=None, implicit_tls=False, variables={}):
+def run(arguments, tls=None, implicit_tls=False, variables={}, fault=None):
     """Runs the program on balances.csv and sweeps.csv, and returns its result and the relay."""
     with socketserver.ThreadingTCPServer(("127.0.0.1", 0), Session) as relay:
-        relay.tls, relay.implicit_tls = tls, implicit_tls
+        relay.tls, relay.implicit_tls, relay.fault = tls, implicit_tls, fault
         relay.connections, relay.logins, relay.mails = 0, [], []
         threading.Thread(target=relay.serve_forever, args=[0.05], daemon=True).start()
         command = f"""--balances balances.csv --sweeps sweeps.csv --currency EUR {arguments}
