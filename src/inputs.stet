@@ -99,10 +99,12 @@ pub spec fn are_by_id(loans: Loans) -> Bool {
   every id, loan in loans { loan.id == id }
 }
 
+// The row that a reader is on.
 spec fn current(rows: csv.Reader) -> Row {
   Row { names: rows.names.map(name => name.bytes), cells: rows.row.map(text => text.bytes) }
 }
 
+// The rows that it has yet to give.
 spec fn ahead(rows: csv.Reader) -> [Row] {
   filled(rows.names.map(name => name.bytes), csv.table_of(rows.remaining(), ','))
 }
@@ -199,17 +201,13 @@ fn open(text: Str, columns: [Text]) -> csv.Reader {
   claim if succeeds { is_open(result) and ahead(result) == rows_in(text) }
 
   var rows = csv.named_reader(text, ',') catch e { fail bad_csv(e) }
+
+  // The reader has taken the first row of the file's table as its names.
   spec header = rows.names
   spec table = csv.table_of(csv.without_bom(text, true), ',')
   proof csv.table_splits_at_first_record(rows.names, csv.without_bom(text, true), ',')
-  prove if table.size == 0 { csv.table_of(rows.remaining(), ',').size == 0 }
-  prove if table.size > 0 { csv.table_of(rows.remaining(), ',') == table[1..] }
-  prove if table.size > 0 { header.map(name => name.bytes) == table[0] }
-  spec rest = rows.remaining()
   rows.rename_columns(name => name.trim().lower_ascii()) catch e { fail bad_csv(e) }
-  prove rows.remaining() == rest
   prove rows.names.size == header.size
-  prove every at in 0..header.size { rows.names[at] == header[at].bytes.trim().lower_ascii() }
   prove if table.size > 0 {
     rows.names.map(name => name.bytes) == table[0].map(name => name.trim().lower_ascii())
   }

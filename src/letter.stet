@@ -183,7 +183,7 @@ fn sheet(statement: Statement, currency: Str) -> Text {
   rows = sheet_rows(statement, currency)
   var writer = csv.Writer.for_people(',')
   for at, row in rows {
-    invariant writer.escapes_formulas() and writer.separator_byte() == ','
+    // What's written so far reads back as the rows so far.
     invariant csv.is_written_table(writer.pending_text(), rows[..at], ',', true)
 
     spec before = writer.pending_text()

@@ -274,14 +274,8 @@ fn reconcile_all(loans: Loans, options: Options) -> List<Statement> {
   spec var done = 0
   for _, loan in loans {
     invariant statements.size <= done and done + _rest.size() == loans.size
-    invariant (statements.size < done) == is_any_held() and not is_any_unmailed()
-    invariant are_distinct(statements)
     invariant every statement in statements { not _rest.has(statement.loan.id) }
-    invariant every statement in statements { not is_listed(statement.loan.id) }
     invariant every list_entry(entry) returned _ { not _rest.has(entry.id()) }
-    invariant every id, _ in loans {
-      _rest.has(id) or is_listed(id) or statements.any(statement => statement.loan.id == id)
-    }
 
     spec done += 1
     statements.push(statement.reconcile(loan, options.month, options.terms())) catch hold {
@@ -305,7 +299,6 @@ fn mail_all(statements: [Statement], letterhead: Letterhead, relay: Relay) -> Ta
 
   var tally = Tally {}, is_usable = true
   for at, statement in statements {
-    invariant every done in 0..at { is_listed(statements[done].loan.id) }
     invariant every later in at..statements.size {
       not is_listed(statements[later].loan.id) and not is_tried(statements[later].loan.id)
     }

@@ -98,9 +98,7 @@ fn Relay.converse(self, edit session: Session, message: Str) {
 
   var step = smtp.Step.need_input, out = List<u8>()
   loop {
-    invariant not smtp.Client.read returned :sent
-    invariant session.body_ended == (smtp.Client.end_data called)
-    invariant session.is_refused == was_refused()
+    // Nothing is read after a refusal, and the client asks for nothing private until TLS is up.
     invariant if session.is_refused { step is :failed(_) }
     invariant is_protected(self)
       or (session.client.is_waiting_for_tls() and step is not :sign_in | :send_body)
