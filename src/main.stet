@@ -26,6 +26,7 @@ claim never uses issue_all except [run]
 
 fn main() -> u8 {
   claim run.calls.size <= 1
+  claim run called or cli.read<Options> failed _
   claim every run(_) returned exit_code { result == exit_code }
   claim if run failed BadInput(_) { result == 2 and issue_all never called }
   claim if run failed ListLost(_) { result == 3 }
