@@ -14,6 +14,8 @@
 5. None of my sweeps is left out or counted twice.
 6. My figures go to my finance contact, and to nobody else.
 7. The analyst is never told that a statement was mailed unless the relay took it, or that it wasn't if it may have been.
+8. If my loan reconciles, it isn't held back, and my mail has its figures, on the month and the rates that the analyst gave.
+9. In one run, I'm listed once and mailed at most once.
 
 ## Other rules
 - A sweep dated outside the month holds back that subsidiary's statement, and so does a worked-out figure that doesn't fit in 64 bits of cents.

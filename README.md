@@ -45,17 +45,36 @@ Without `--dry-run`, each statement that was ready is listed as `mailed`, `unsen
 | 3 | Some are unsent or unsure, or the run stopped because its list couldn't be written. |
 
 ## What's proved
-For every statement, given the rows and rates as they were read:
+These hold for every input, starting from the options as they were read and the text of the two files.
+
+**The files,** if they're accepted:
+- Each row of the balances file becomes one loan, with that row's name, contact and figures.
+- Each row of the sweep file becomes one sweep, with its date and amount, on the loan that it names. Only empty rows are skipped.
+
+**The statement:**
 - The closing balance is the opening balance plus net sweeps plus interest, to the cent, and equals the booked closing balance if there is one.
 - Net sweeps is the sum of all the subsidiary's sweeps, each of which falls on one of the statement's days. A day's balance is the opening balance plus the sweeps up to and including that day.
 - The interest is the sum over every day of the month. Each day's is the exact product of balance, rate and one day, rounded half-even, at the lending rate if the subsidiary is owed and the borrowing rate if it owes.
+- A loan is held back just when it has a sweep outside the month, a figure that doesn't fit in 64 bits of cents, or books that differ. The reason that's chosen is true of it.
+
+**The mail:**
 - The program uses the network only to mail such a statement, addressed to its contact alone, and never in a dry run.
-- A delivery counts as accepted only if the SMTP client read the relay's acceptance.
+- That statement is for a loan in the files, with the month, the rates and the day count that the analyst gave.
+- The mail's text has its period, totals, rates and day count, each with its label, and says who owes whom. The sheet, read as CSV, has its figures and each day's rate, and no other rows.
+- Unless `--security plain` is given, TLS is up before the SMTP client gets the mail or the password.
+
+**The list,** of every subsidiary or of those that `--only` names:
+- In one run, nobody is mailed or listed twice, and each mail is listed before the next is tried. A run that finishes has listed everyone.
+- Outside a dry run, such a run has tried to mail every loan that reconciles, unless the relay had already turned out to be unusable.
+- `mailed` means that the relay's acceptance was read. `unsent` means that the mail's last line was never written, or that the relay's last reply was a 4xx or 5xx refusal. Any other mail is `unsure`.
+- The exit code of a run that finishes agrees with its list. One that stops for bad input exits with 2, and has mailed nothing.
+
+The proofs stop at Stet's libraries. They rely on those to read and write CSV, dates and numbers, to encode the mail, and to speak SMTP and TLS.
 
 ## What's only tested
-- Reading the options and the files, and giving each sweep to the right subsidiary.
-- Writing the figures into the mail, the sheet and the analyst's list. A script compares 490 mailed sheets, from 310,000 sweeps, with a model in exact fractions.
-- That a statement which does reconcile is mailed, and once in a run.
-- TLS, signing in, and telling unsent from unsure when the relay fails.
-
-A figure that doesn't fit in 64 bits of cents is caught at run time, and never wraps.
+- Reading the command line and the login.
+- Which files are refused, and the messages. The proofs alone would let every file be refused.
+- That a working relay gets the mail: connecting, signing in, and passing the SMTP client's bytes to it. A script also breaks a real relay at each stage of a mail, and sets the list beside what the relay got.
+- Which failures make the relay unusable, so that the remaining statements aren't tried.
+- What a line of the list says after its first word, and the counts on the last line.
+- The mail's other wording, and how it looks when it arrives. A script compares 980 mails and their sheets, from 600,000 sweeps and with both day counts, with a model in exact fractions.
