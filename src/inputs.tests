@@ -69,6 +69,11 @@ test "an amount is never rounded, guessed or cut at a comma" {
     .starts_with("2: ")
 }
 
+test "a point between thousands isn't taken for a decimal point" {
+  expect refusal("{header}{alpha_row}", "subsidiary,date,amount\nDE01,2027-02-01,-15.000")
+    .starts_with("2: amount \"-15.000\" isn't an amount")
+}
+
 test "each sweep goes to its own loan, once" (rows: List<(Bool, Money)>) {
   var text = "subsidiary,date,amount\n"
   for (is_alpha, money) in rows {
