@@ -74,6 +74,38 @@ test "a point between thousands isn't taken for a decimal point" {
     .starts_with("2: amount \"-15.000\" isn't an amount")
 }
 
+// Writes an amount with these marks, and with its cents only if it has any or `has_cents` is set.
+fn written(money: Money, thousands: Str, point: Str, has_cents: Bool) -> Text {
+  (whole, cents) = money.text().with_commas().cut('.')
+  grouped = whole.replace(",", thousands)
+  if cents is some(digits) and (has_cents or digits != "00") {
+    "{grouped}{point}{digits}"
+  } else {
+    grouped
+  }
+}
+
+type Zeros = Int where 0 <= it <= 9
+
+test "however an amount is written, it's read right or refused" (cents: i16, zeros: Zeros) {
+  money = Money.units(Int(cents) * Int(10).pow(zeros))
+  for (thousands, point) in [("", "."), ("", ","), (",", "."), (".", ","), ("'", "."), (" ", ",")] {
+    for has_cents in [true, false] {
+      text = "\"{written(money, thousands, point, has_cents)}\""
+      loans = read_both(
+        "{header}A,A,a@a.example,{text},{text}",
+        "subsidiary,date,amount\nA,2027-02-01,{text}",
+      ) catch _ {
+        expect (thousands, point) != ("", ".")
+        continue
+      }
+
+      expect loans.values().map(loan => (loan.opening, loan.booked_closing, loan.sweeps[0].amount))
+        == [(money, some(money), money)]
+    }
+  }
+}
+
 test "each sweep goes to its own loan, once" (rows: List<(Bool, Money)>) {
   var text = "subsidiary,date,amount\n"
   for (is_alpha, money) in rows {
