@@ -23,7 +23,7 @@
 - Two identical sweep rows both count, since a subsidiary may have several bank accounts.
 - Files are UTF-8 with commas. Columns come in any order and any case, cells are trimmed, and empty rows are skipped. Subsidiary ids have to match exactly.
 - The sweep file may have other columns. The balances file may not, so that a misspelled `closing` is noticed.
-- An amount has no thousands separators, no exponent and no fraction of a cent. Dates are written as 2027-02-10.
+- An amount has no thousands separators, no exponent and no fraction of a cent. One such as 15.000 is refused, since its point may mark thousands. Dates are written as 2027-02-10.
 - A rate needs its % sign, has up to four decimals and may be negative.
 - A subsidiary has one contact, whose address is ASCII. It gets a statement even if it had no sweeps.
 - The sheet shows no rate for a day whose balance is zero.

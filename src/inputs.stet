@@ -270,10 +270,19 @@ fn amount(rows: csv.Reader, column: Str) -> Money {
   claim if succeeds { current(rows).amount(column) == result }
 
   text = cell(rows, column)
+  if may_have_thousands_point(text) {
+    fail bad_cell(rows, column, "an amount that's clear, since its point may mark thousands")
+  }
 
   // A spreadsheet that saves a large amount as 4.00638E+11 has already lost some of its digits.
   if not text.lower_ascii().has('e') and Money.read(text) is some(money) { return money }
   fail bad_cell(rows, column, "an amount in whole cents, such as -1234.50")
+}
+
+// In much of Europe, 15.000 is fifteen thousand. Nobody means that by 0.500 or 5000.000.
+fn may_have_thousands_point(text: Str) -> Bool {
+  (whole, some(decimals)) = text.cut('.') else return false
+  decimals.size == 3 and whole.to_int() is some(n) and n != 0 and -999 <= n <= 999
 }
 
 fn mistake(rows: csv.Reader, message: Str) -> Mistake { Mistake { line: rows.line, message } }

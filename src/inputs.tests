@@ -74,6 +74,15 @@ test "a point between thousands isn't taken for a decimal point" {
     .starts_with("2: amount \"-15.000\" isn't an amount")
 }
 
+test may_have_thousands_point {
+  "1.000"    => true
+  "+999.990" => true
+  "1000.000" => false
+  "-0.500"   => false
+  "15.00"    => false
+  "15.0000"  => false
+}
+
 // Writes an amount with these marks, and with its cents only if it has any or `has_cents` is set.
 fn written(money: Money, thousands: Str, point: Str, has_cents: Bool) -> Text {
   (whole, cents) = money.text().with_commas().cut('.')
