@@ -58,7 +58,7 @@ class Session(socketserver.BaseRequestHandler):
                 self.secure()
             elif verb == "AUTH":
                 relay.logins.append(base64.b64decode(line.split()[2]))
-                self.reply("235 ok" if relay.logins[-1] == b"\0ann\0right" else "535 wrong password")
+                self.reply("235 ok" if relay.logins[-1] == b"\0ann\0right" else f"535 wrong password: {line}")
             elif verb == "RCPT":
                 recipients.append(line[line.index("<") + 1 : line.index(">")])
                 self.answer(verb, "550 no such\x1b user" if recipients[-1].startswith("gone@") else "250 ok")

@@ -1,5 +1,6 @@
 #!/usr/bin/env python3
 """Tries TLS, signing in and a refused recipient against a real relay."""
+import base64
 import os
 import ssl
 import subprocess
@@ -32,10 +33,11 @@ for security in ["starttls", "tls"]:
     assert [recipients for recipients, _ in relay.mails] == [["bob@b.example"]]
     assert relay.logins == [b"\0ann\0right"] * 2
 
-# A wrong password is tried once.
+# A wrong password is tried once, and isn't printed, though the relay's refusal quotes it.
 result, relay = fake_relay.run(terms, tls, variables={**trusting, "SMTP_PASSWORD": "guess"})
 assert result.returncode == 3 and "the relay answered 535" in result.stdout, result
 assert (len(relay.logins), relay.mails) == (1, [])
+assert base64.b64encode(relay.logins[0]).decode() not in result.stdout + result.stderr, result
 
 # Neither the password nor a statement goes to a relay with no TLS, or with an unknown certificate.
 for offered, reason in [(None, "doesn't offer TLS"), (tls, "TLS failed")]:
