@@ -77,3 +77,34 @@ test "the outcome depends on how far the mail got" {
   expect outcome_after(up_to_body + ["299 odd"]) == :unsure("why")
   expect outcome_after(up_to_body + ["451-half of a reply"]) == :unsure("why")
 }
+
+// Returns the reason that's given if the relay answers the password with this reply.
+fn reason_after_login(method: Str, reply: Str) -> Text? {
+  ann = address("ann@alpha.example")
+  options = smtp.Options { implicit_tls: true, sign_in: :password }
+  var client = smtp.Client.new("[127.0.0.1]", ann, [ann], options) else panic("it's valid")
+  var out = List<u8>(), replies: List<Text> = ["220 hi", "250-hi\r\n250 AUTH {method}"]
+  if method == "LOGIN" { replies += ["334 VXNlcm5hbWU6", "334 UGFzc3dvcmQ6"] }
+  for earlier in replies {
+    expect client.read("{earlier}\r\n", edit out) is :need_input | :sign_in
+    if client.read("", edit out) is :sign_in { _ = client.sign_in("ann", "secret", edit out) }
+  }
+
+  :failed(failure) = client.read("{reply}\r\n", edit out) else return none
+  describe(failure, client)
+}
+
+type ReplyCode = Int where 200 <= it <= 599
+
+// The relay could quote the password in any form, or just part of it.
+test "none of the relay's words about a login are repeated" (code: ReplyCode, words: Text) {
+  said = "x" + words.replace("\r", "").replace("\n", "")
+  other = "y".repeat(said.size)
+  for method in ["PLAIN", "LOGIN"] {
+    expect reason_after_login(method, "{code} {said}")
+      == reason_after_login(method, "{code} {other}")
+    expect reason_after_login(method, "{code}-{said}\r\n{code} {said}")
+      == reason_after_login(method, "{code}-{other}\r\n{code} {other}")
+    expect reason_after_login(method, "535 no") is some(reason) and reason.contains("535")
+  }
+}
