@@ -28,4 +28,4 @@
 - A subsidiary has one contact, whose address is ASCII. It gets a statement even if it had no sweeps.
 - The sheet shows no rate for a day whose balance is zero.
 - No mail is retried. If the relay can't be reached, or refuses TLS or the login, the remaining statements aren't tried, and are listed as unsent.
-- The password is never sent without TLS.
+- The password is never sent without TLS. If the login is refused, the list gives just the relay's code, since its words may quote the password.

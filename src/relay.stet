@@ -176,6 +176,8 @@ fn Session.outcome_of(self, reason: Str) -> Delivery {
 
 fn describe(failure: smtp.Failure, client: smtp.Client) -> Text {
   match failure {
+    // The relay's words may quote the password.
+    :refused if client.stage() is :sign_in => "the relay answered {client.code} to the login"
     :refused => "the relay answered {client.code} {client.last_reply_text}"
     :malformed => "the relay's answer isn't valid SMTP"
     :no_tls => "the relay doesn't offer TLS"
