@@ -54,6 +54,11 @@ test "a mistake in the balances names its line" {
   expect refusal("subsidiary,name,contact,opening,Opening\nA,A,a@a.example,1,2").starts_with("1: ")
 }
 
+test "a no-break space doesn't hide a subsidiary that's listed twice" {
+  expect refusal("{header}{alpha_row}DE01\u{a0},Alpha GmbH,ann@alpha.example,10000,\n")
+    == "3: subsidiary \"DE01\u{a0}\" is listed twice"
+}
+
 test "a mistake in the sweeps names its line" {
   (row, expected) = each(
     ("de01,2027-02-01,1", "subsidiary \"de01\" isn't in the balances file"),
