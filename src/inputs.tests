@@ -59,6 +59,34 @@ test "a no-break space doesn't hide a subsidiary that's listed twice" {
     == "3: subsidiary \"DE01\u{a0}\" is listed twice"
 }
 
+table Unseen       | text: Str {
+  space            | " "
+  no_break_space   | "\u{a0}"
+  narrow_space     | "\u{202f}"
+  wide_space       | "\u{3000}"
+  zero_width_space | "\u{200b}"
+  soft_hyphen      | "\u{ad}"
+  byte_order_mark  | "\u{feff}"
+}
+
+type Padding = List<Unseen> where it.size <= 3
+
+test "ids that read the same are one subsidiary" (before: Padding, after: Padding) {
+  (left, right) = (before.map(char => char.text).join(""), after.map(char => char.text).join(""))
+  first = "{header}RÉ 1,A,a@a.example,1,\n"
+  for spelling in ["RÉ 1", "ré 1", "RE\u{301} 1", "RÉ\u{a0}1", "R\u{200b}É 1"] {
+    expect refusal("{first}{left}{spelling}{right},A,a@a.example,1,").ends_with("is listed twice")
+  }
+
+  for other in ["RE 1", "RÉ 2", "RÉ 11", "RÉ-1", "R É1"] {
+    expect refusal("{first}{left}{other}{right},A,a@a.example,1,") == "accepted"
+  }
+
+  // Nor can they hide that an id or a name is missing.
+  expect refusal("{header}{left},A,a@a.example,1,").ends_with("isn't one line of text")
+  expect refusal("{header}A,{right},a@a.example,1,").ends_with("isn't one line of text")
+}
+
 test "a mistake in the sweeps names its line" {
   (row, expected) = each(
     ("de01,2027-02-01,1", "subsidiary \"de01\" isn't in the balances file"),
