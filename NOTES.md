@@ -21,7 +21,8 @@
 - A sweep dated outside the month holds back that subsidiary's statement, and so does a worked-out figure that doesn't fit in 64 bits of cents.
 - A row that can't be read, a subsidiary that's listed twice or a sweep for an unknown one stops the run before anything is mailed, even with `--only`.
 - Two identical sweep rows both count, since a subsidiary may have several bank accounts.
-- Files are UTF-8 with commas. Columns come in any order and any case, cells are trimmed, and empty rows are skipped. Subsidiary ids have to match exactly.
+- Files are UTF-8 with commas. Columns come in any order and any case, cells are trimmed, and empty rows are skipped.
+- A sweep or `--only` has to spell a subsidiary's id exactly. Two ids in the balances file that differ only in case, extra spaces or invisible characters count as one that's listed twice.
 - The sweep file may have other columns. The balances file may not, so that a misspelled `closing` is noticed.
 - An amount has no thousands separators, no exponent and no fraction of a cent. One such as 15.000 is refused, since its point may mark thousands. Dates are written as 2027-02-10.
 - A rate needs its % sign, has up to four decimals and may be negative.

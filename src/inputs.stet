@@ -3,6 +3,7 @@
 import csv
 import smtp
 import time { Date }
+import unicode
 import ./interest { Money }
 import ./statement { Loan, Sweep }
 
@@ -125,17 +126,18 @@ pub fn read_balances(text: Str) -> Loans {
     fail mistake(rows, "unknown column \"{unknown}\"")
   }
 
-  var loans = Loans()
+  var loans = Loans(), seen = Set<Text>()
   spec var done: List<Row> = []
   while next_row(edit rows) {
     invariant is_open(rows) and rows_in(text) == done + ahead(rows)
     invariant loans.size == done.size
       and every at, entry in loans.entry_list() { is_loan_for(entry.value, done[at]) }
     invariant every id, loan in loans { loan.id == id and loan.sweeps.is_empty() }
+    invariant every id, _ in loans { seen.has(as_read(id)) }
 
     spec done = done + [current(rows)]
     id = label(rows, "subsidiary")
-    if loans.has(id) { fail mistake(rows, "subsidiary \"{id}\" is listed twice") }
+    if not seen.add(as_read(id)) { fail mistake(rows, "subsidiary \"{id}\" is listed twice") }
 
     has_closing = has_value(rows, "closing")
     loans[id] = Loan {
@@ -259,11 +261,21 @@ fn has_value(rows: csv.Reader, column: Str) -> Bool {
 // Text that goes into a mail's headers and the analyst's list.
 fn label(rows: csv.Reader, column: Str) -> Text {
   text = cell(rows, column)
-  if text.is_empty() or text.char_list().any(char => char.is_unsafe_to_print()) {
+  if as_read(text).is_empty() or text.char_list().any(char => char.is_unsafe_to_print()) {
     fail bad_cell(rows, column, "one line of text")
   }
 
   text
+}
+
+// It's the same for texts that differ only in case, extra spaces or invisible characters.
+fn as_read(text: Str) -> Text {
+  var visible = ""
+  for char in text.chars {
+    if not unicode.is_default_ignorable(char) { visible.push_char(char) }
+  }
+
+  unicode.name_key(unicode.words(visible).join(" "))
 }
 
 fn amount(rows: csv.Reader, column: Str) -> Money {
