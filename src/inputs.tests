@@ -36,6 +36,16 @@ test "empty rows are skipped" {
   expect loans.values().map(loan => loan.sweeps.size) == [1]
 }
 
+test "an empty row or an extra column doesn't stop the run" {
+  sweeps = each(
+    "subsidiary,date,amount\nDE01,2027-02-01,1\n \n",
+    "subsidiary,date,amount\nDE01,2027-02-01,1\n,,,,\n",
+    ",,\nsubsidiary,date,amount\nDE01,2027-02-01,1\n",
+    "subsidiary,date,amount,ref,ref\nDE01,2027-02-01,1,a,b\n",
+  )
+  expect refusal("{header}{alpha_row}", sweeps) == "accepted"
+}
+
 test "a closing balance may be blank, and zero isn't blank" {
   loans = read_balances("{header}{alpha_row}FR01,Beta,bob@beta.example,5,0\n")
   expect loans.values().map(loan => loan.booked_closing) == [none, some(Money(0))]
