@@ -46,6 +46,46 @@ test "an empty row or an extra column doesn't stop the run" {
   expect refusal("{header}{alpha_row}", sweeps) == "accepted"
 }
 
+data EmptyRow { above: u8, commas: u8, has_spaces: Bool }
+
+fn with_empty_rows(take lines: List<Text>, empty_rows: [EmptyRow]) -> Text {
+  for row in empty_rows {
+    space = if row.has_spaces { " " } else { "" }
+    lines.insert(Int(row.above) % (lines.size + 1), space + ",{space}".repeat(row.commas % 8))
+  }
+
+  lines.join("\n")
+}
+
+test "empty rows and other columns change nothing" (empty_rows: List<EmptyRow>, others: List<u8>) {
+  balances: List<Text> = [header.trim(), alpha_row.trim(), "FR01,Beta,bob@beta.example,5,6"]
+  var sweeps: List<Text> = ["subsidiary,date,amount", "DE01,2027-02-01,1", "FR01,2027-02-02,2"]
+  for other in others {
+    // Each goes on the left or the right, and has its heading in every cell.
+    text = ["", "ref", "Ref", "closing"][other % 4]
+    for edit line in sweeps {
+      line = if other % 8 < 4 { "{line},{text}" } else { "{text},{line}" }
+    }
+  }
+
+  loans = read_both(with_empty_rows(balances, empty_rows), with_empty_rows(sweeps, empty_rows))
+  expect loans.values().map(loan => (loan.id, loan.opening, loan.booked_closing, loan.sweeps)) == [
+    ("DE01", 10_000, none, [sweep("2027-02-01", 1)]),
+    ("FR01", 5, some(6), [sweep("2027-02-02", 2)]),
+  ]
+}
+
+test "a file is refused if it's unclear which cell is meant" {
+  (sweeps, line) = each(
+    ("subsidiary,date,amount,ref\nDE01,2027-02-01,1", 2),
+    ("subsidiary,date,amount\nDE01,2027-02-01,1,", 2),
+    ("subsidiary,date,amount\n,,\nTotal", 3),
+    ("subsidiary,date,amount,Amount\nDE01,2027-02-01,1,2", 1),
+  )
+  expect refusal("{header}{alpha_row}", sweeps).starts_with("{line}: ")
+  expect refusal("{header.trim()},closing\nA,A,a@a.example,1,,2").starts_with("1: ")
+}
+
 test "a closing balance may be blank, and zero isn't blank" {
   loans = read_balances("{header}{alpha_row}FR01,Beta,bob@beta.example,5,0\n")
   expect loans.values().map(loan => loan.booked_closing) == [none, some(Money(0))]
