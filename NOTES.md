@@ -23,7 +23,7 @@
 - Two identical sweep rows both count, since a subsidiary may have several bank accounts.
 - Files are UTF-8 with commas. Columns come in any order and any case, cells are trimmed, and empty rows are skipped.
 - A sweep or `--only` has to spell a subsidiary's id exactly. Two ids in the balances file that differ only in case, extra spaces or invisible characters count as one that's listed twice.
-- The sweep file may have other columns. The balances file may not, so that a misspelled `closing` is noticed.
+- The sweep file may have other columns, which are ignored. The balances file may not, so that a misspelled `closing` is noticed. A file is refused if a column that's read comes twice, or a row that isn't empty is wider or narrower than the header.
 - An amount has no thousands separators, no exponent and no fraction of a cent. One such as 15.000 is refused, since its point may mark thousands. Dates are written as 2027-02-10.
 - A rate needs its % sign, has up to four decimals and may be negative.
 - A subsidiary has one contact, whose address is ASCII. It gets a statement even if it had no sweeps.

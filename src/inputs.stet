@@ -15,18 +15,26 @@ pub type Loans = Map<Text, Loan>
 const balance_columns: List<Text> = ["subsidiary", "name", "contact", "opening"]
 const sweep_columns: List<Text> = ["subsidiary", "date", "amount"]
 
+// A file's rows below its header. csv.named_reader won't do, since it fails on an empty row of
+// another width, and takes one for the header if it comes first.
+type Rows { reader: csv.Reader, names: List<Text> }
+
 // A row of a file as the claims see it, with the names of the file's columns.
 pub spec data Row { names: List<List<u8>>, cells: List<List<u8>> }
 
-// The rows below the header that aren't empty.
+// The rows that aren't empty, apart from the first of them, which is the header.
 pub spec fn rows_in(file: [u8]) -> [Row] {
-  table = csv.table_of(csv.without_bom(file, true), ',')
+  table = filled(csv.without_bom(file, true))
   header = table.first() else return []
-  filled(header.map(name => name.trim().lower_ascii()), table[1..])
+  named(header.map(name => name.trim().lower_ascii()), table[1..])
 }
 
-spec fn filled(names: [List<u8>], table: [List<List<u8>>]) -> [Row] {
-  table.filter(cells => not is_empty_row(cells)).map(cells => Row { names, cells })
+spec fn filled(text: [u8]) -> [List<List<u8>>] {
+  csv.table_of(text, ',').filter(cells => not is_empty_row(cells))
+}
+
+spec fn named(names: [List<u8>], table: [List<List<u8>>]) -> [Row] {
+  table.map(cells => Row { names, cells })
 }
 
 spec fn is_empty_row(cells: [List<u8>]) -> Bool {
@@ -101,16 +109,18 @@ pub spec fn are_by_id(loans: Loans) -> Bool {
 }
 
 // The row that a reader is on.
-spec fn current(rows: csv.Reader) -> Row {
-  Row { names: rows.names.map(name => name.bytes), cells: rows.row.map(text => text.bytes) }
+spec fn current(rows: Rows) -> Row {
+  Row { names: rows.names.map(name => name.bytes), cells: rows.reader.row.map(text => text.bytes) }
 }
 
 // The rows that it has yet to give.
-spec fn ahead(rows: csv.Reader) -> [Row] {
-  filled(rows.names.map(name => name.bytes), csv.table_of(rows.remaining(), ','))
+spec fn ahead(rows: Rows) -> [Row] {
+  named(rows.names.map(name => name.bytes), filled(rows.reader.remaining()))
 }
 
-spec fn is_open(rows: csv.Reader) -> Bool { rows.separator_byte() == ',' and not rows.is_exact() }
+spec fn is_open(reader: csv.Reader) -> Bool {
+  reader.separator_byte() == ',' and not reader.is_exact()
+}
 
 pub fn read_balances(text: Str) -> Loans {
   claim if succeeds { are_balances_in(result, text) }
@@ -118,7 +128,7 @@ pub fn read_balances(text: Str) -> Loans {
     every id, loan in result { loan.id == id and loan.sweeps.is_empty() }
   }
 
-  var rows = open(text, balance_columns)
+  var rows = open(text, balance_columns, optional: ["closing"])
 
   // If it were ignored, a misspelled "closing" would turn off the comparison with the books.
   if rows.names.first_where(name => name != "closing" and not balance_columns.has(name))
@@ -129,7 +139,7 @@ pub fn read_balances(text: Str) -> Loans {
   var loans = Loans(), seen = Set<Text>()
   spec var done: List<Row> = []
   while next_row(edit rows) {
-    invariant is_open(rows) and rows_in(text) == done + ahead(rows)
+    invariant is_open(rows.reader) and rows_in(text) == done + ahead(rows)
     invariant loans.size == done.size
       and every at, entry in loans.entry_list() { is_loan_for(entry.value, done[at]) }
     invariant every id, loan in loans { loan.id == id and loan.sweeps.is_empty() }
@@ -180,7 +190,7 @@ pub fn add_sweeps(edit loans: Loans, text: Str) {
   var rows = open(text, sweep_columns)
   spec var done: List<Row> = []
   while next_row(edit rows) {
-    invariant is_open(rows) and rows_in(text) == done + ahead(rows)
+    invariant is_open(rows.reader) and rows_in(text) == done + ahead(rows)
     invariant loans.keys() == (old loans).keys()
     invariant every id, loan in loans {
       (old loans).get(id) is some(was) and has_gained(loan, was, id, done)
@@ -199,67 +209,113 @@ pub fn add_sweeps(edit loans: Loans, text: Str) {
   }
 }
 
-fn open(text: Str, columns: [Text]) -> csv.Reader {
-  claim if succeeds { is_open(result) and ahead(result) == rows_in(text) }
+// The header has to name each required column once, and may name an optional one once.
+fn open(text: Str, required: [Text], optional: [Text] = []) -> Rows {
+  require not required.is_empty()
+  claim if succeeds { is_open(result.reader) and ahead(result) == rows_in(text) }
 
-  var rows = csv.named_reader(text, ',') catch e { fail bad_csv(e) }
+  var reader = csv.reader(text, ',')
+  names = if next_filled(edit reader) {
+    reader.row.map(name => name.trim().lower_ascii())
+  } else {
+    []
+  }
 
-  // The reader has taken the first row of the file's table as its names.
-  spec header = rows.names
-  spec table = csv.table_of(csv.without_bom(text, true), ',')
-  proof csv.table_splits_at_first_record(rows.names, csv.without_bom(text, true), ',')
-  rows.rename_columns(name => name.trim().lower_ascii()) catch e { fail bad_csv(e) }
-  prove rows.names.size == header.size
+  rows = Rows { reader, names }
+
+  // The first row that isn't empty has become the names, and the rest are still ahead.
+  spec table = filled(csv.without_bom(text, true))
+  prove if table.size > 0 { table[1..] == filled(rows.reader.remaining()) }
+  prove if table.size > 0 { rows.names.size == table[0].size }
   prove if table.size > 0 {
     rows.names.map(name => name.bytes) == table[0].map(name => name.trim().lower_ascii())
   }
 
-  if columns.first_where(name => not rows.names.has(name)) is some(missing) {
+  prove if table.size > 0 { ahead(rows) == rows_in(text) }
+  prove if table.size == 0 { rows.names.is_empty() }
+
+  if required.first_where(name => not rows.names.has(name)) is some(missing) {
     fail mistake(rows, "there is no column \"{missing}\"")
+  }
+
+  for column in required + optional {
+    if rows.names.count(name => name == column) > 1 {
+      fail mistake(rows, "there is more than one column \"{column}\"")
+    }
   }
 
   rows
 }
 
-// Skips rows that have only commas, which a spreadsheet leaves where cells were cleared.
-fn next_row(edit rows: csv.Reader) -> Bool {
-  proved require is_open(rows)
-  claim is_open(rows) and rows.names == old rows.names
+fn next_row(edit rows: Rows) -> Bool {
+  proved require is_open(rows.reader)
+  claim is_open(rows.reader) and rows.names == old rows.names
   claim if succeeds {
     ahead(old rows) == if result { [current(rows)] + ahead(rows) } else { [] }
   }
 
-  loop {
-    invariant is_open(rows) and rows.names == old rows.names and ahead(rows) == ahead(old rows)
+  // Otherwise 1,000 would be read as 1, and the rest dropped.
+  claim if succeeds and result { rows.reader.row.size == rows.names.size }
 
-    spec was = rows
-    has_row = rows.next() catch e { fail bad_csv(e) }
+  if not next_filled(edit rows.reader) { return false }
+  if rows.reader.row.size != rows.names.size {
+    fail mistake(rows, "a row has a different number of cells than the header")
+  }
+
+  true
+}
+
+// Skips rows that have only commas and spaces, which a spreadsheet leaves where cells were cleared.
+fn next_filled(edit reader: csv.Reader) -> Bool {
+  proved require is_open(reader)
+  claim is_open(reader)
+  claim if succeeds {
+    filled((old reader).remaining())
+      == if result {
+        [reader.row.map(text => text.bytes)] + filled(reader.remaining())
+      } else {
+        []
+      }
+  }
+
+  loop {
+    invariant is_open(reader) and filled(reader.remaining()) == filled((old reader).remaining())
+
+    spec was = reader.remaining()
+    has_row = reader.next() catch e { fail Mistake { line: e.line, message: "{e.kind.message()}" } }
     if not has_row { return false }
 
-    prove csv.table_of(was.remaining(), ',')
-      == [current(rows).cells] + csv.table_of(rows.remaining(), ',')
-    prove is_empty_row(current(rows).cells) == rows.row.all(text => text.is_blank())
-    prove ahead(was)
-      == if is_empty_row(current(rows).cells) { ahead(rows) } else { [current(rows)] + ahead(rows) }
-    if rows.row.any(text => not text.is_blank()) { return true }
+    spec cells = reader.row.map(text => text.bytes)
+    prove csv.table_of(was, ',') == [cells] + csv.table_of(reader.remaining(), ',')
+    prove is_empty_row(cells) == reader.row.all(text => text.is_blank())
+    prove filled(was)
+      == if is_empty_row(cells) {
+        filled(reader.remaining())
+      } else {
+        [cells] + filled(reader.remaining())
+      }
+
+    if reader.row.any(text => not text.is_blank()) { return true }
   }
 }
 
-fn cell(rows: csv.Reader, column: Str) -> Str {
+fn cell(rows: Rows, column: Str) -> Str {
   claim result == current(rows).cell(column)
 
-  (rows.get(column) else panic("the columns were checked when the file was opened")).trim()
+  at = rows.names.find_where(name => name == column)
+    else panic("the columns were checked when the file was opened")
+  rows.reader.row[at].trim()
 }
 
 // For a column that may be blank or left out.
-fn has_value(rows: csv.Reader, column: Str) -> Bool {
+fn has_value(rows: Rows, column: Str) -> Bool {
   claim result == not is_blank(current(rows).cell(column))
 
   rows.names.has(column) and not cell(rows, column).is_blank()
 }
 
 // Text that goes into a mail's headers and the analyst's list.
-fn label(rows: csv.Reader, column: Str) -> Text {
+fn label(rows: Rows, column: Str) -> Text {
   text = cell(rows, column)
   if as_read(text).is_empty() or text.char_list().any(char => char.is_unsafe_to_print()) {
     fail bad_cell(rows, column, "one line of text")
@@ -278,7 +334,7 @@ fn as_read(text: Str) -> Text {
   unicode.name_key(unicode.words(visible).join(" "))
 }
 
-fn amount(rows: csv.Reader, column: Str) -> Money {
+fn amount(rows: Rows, column: Str) -> Money {
   claim if succeeds { current(rows).amount(column) == result }
 
   text = cell(rows, column)
@@ -297,12 +353,8 @@ fn may_have_thousands_point(text: Str) -> Bool {
   decimals.size == 3 and whole.to_int() is some(n) and n != 0 and -999 <= n <= 999
 }
 
-fn mistake(rows: csv.Reader, message: Str) -> Mistake { Mistake { line: rows.line, message } }
+fn mistake(rows: Rows, message: Str) -> Mistake { Mistake { line: rows.reader.line, message } }
 
-fn bad_cell(rows: csv.Reader, column: Str, expected: Str) -> Mistake {
+fn bad_cell(rows: Rows, column: Str, expected: Str) -> Mistake {
   mistake(rows, "{column} \"{cell(rows, column)}\" isn't {expected}")
-}
-
-fn bad_csv(error: csv.ParseError) -> Mistake {
-  Mistake { line: error.line, message: "{error.kind.message()}" }
 }
