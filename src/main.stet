@@ -83,6 +83,11 @@ fn run(options: Options) -> u8 {
       and are_selected(loans, in_files, options.only)
   }
 
+  // The relay is the one that the analyst named, with the security that they chose.
+  claim before issue_all(_, _, used) {
+    identical(used.peer, options.relay) and used.security == options.security
+  }
+
   relay = Relay { peer: options.relay, security: options.security, login: read_login(options) }
   issue_all(select(read_loans(options), options.only), options, relay)
 }
@@ -124,6 +129,8 @@ fn issue_all(loans: Loans, options: Options, relay: Relay) -> u8 {
       and letterhead.sender == options.from.address
       and letterhead.currency == options.currency
   }
+
+  claim before mail_statement(_, _, used) { identical(used, relay) }
 
   // Nobody is mailed twice, or after being listed.
   claim before mail_statement(statement, _, _) {
@@ -329,6 +336,7 @@ fn mail_all(statements: [Statement], letterhead: Letterhead, relay: Relay) -> Ta
 
 fn mail_statement(statement: Statement, letterhead: Letterhead, relay: Relay) -> Delivery {
   claim before Relay.deliver(_, mail) { letter.is_mail_for(mail, statement, letterhead) }
+  claim before Relay.deliver(used, _) { identical(used, relay) }
   claim Relay.deliver.calls.size == 1 and last Relay.deliver returned result
   claim never uses network except [Relay.deliver]
 
