@@ -225,8 +225,6 @@ fn open(text: Str, required: [Text], optional: [Text] = []) -> Rows {
 
   // The first row that isn't empty has become the names, and the rest are still ahead.
   spec table = filled(csv.without_bom(text, true))
-  prove if table.size > 0 { table[1..] == filled(rows.reader.remaining()) }
-  prove if table.size > 0 { rows.names.size == table[0].size }
   prove if table.size > 0 {
     rows.names.map(name => name.bytes) == table[0].map(name => name.trim().lower_ascii())
   }

@@ -312,6 +312,8 @@ fn mail_all(statements: [Statement], letterhead: Letterhead, relay: Relay) -> Ta
     }
 
     invariant tally.mailed <= at
+
+    // The count falls behind just when a mail is listed as unsent or unsure.
     invariant (tally.mailed < at) == is_any_unmailed() and not is_any_held()
     invariant is_usable or mail_statement returned :unusable(_)
 
