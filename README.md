@@ -73,8 +73,8 @@ The proofs stop at Stet's libraries. They rely on those to read and write CSV, d
 
 ## What's only tested
 - Reading the command line and the login.
-- Which files are refused, and the messages. The proofs alone would let every file be refused.
+- Which files are refused, and the messages. The proofs alone would let every file be refused. They'd also let 15.000 be read as fifteen, and two ids that look alike count as two subsidiaries.
 - That a working relay gets the mail: connecting, signing in, and passing the SMTP client's bytes to it. A script also breaks a real relay at each stage of a mail, and sets the list beside what the relay got.
 - Which failures make the relay unusable, so that the remaining statements aren't tried.
-- What a line of the list says after its first word, and the counts on the last line.
+- What a line of the list says after its first word, including that it doesn't quote the password, and the counts on the last line.
 - The mail's other wording, and how it looks when it arrives. A script compares 980 mails and their sheets, from 600,000 sweeps and with both day counts, with a model in exact fractions.
