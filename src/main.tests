@@ -9,6 +9,13 @@ const balances = """
   FR01,Bêta SA,bob@beta.example,-20000.00,
   """
 
+// With no closing balances, nothing but the reading of the sweep file can stop a wrong statement.
+const unbooked_balances = """
+  subsidiary,name,contact,opening
+  DE01,Alpha GmbH,ann@alpha.example,10000.00
+  FR01,Beta SA,bob@beta.example,-20000.00
+  """
+
 const sweeps = """
   subsidiary,date,amount
   DE01,2027-02-10,-15000.00
@@ -116,6 +123,26 @@ test "a mistake in a file stops the whole run" with scenarios {
     scenarios.remove_file("b.csv")
     expect run_tool()
       == CommandResult { exit_code: 2, stderr: "pool-statements: b.csv: no such file or folder\n" }
+  })
+}
+
+test "a sweep in yen stops a run in euros" with scenarios {
+  with_tool(() => {
+    write_file("b.csv", unbooked_balances)
+    write_file(
+      "s.csv",
+      """
+        subsidiary,date,amount,currency
+        DE01,2027-02-10,-15000.00,EUR
+        FR01,2027-02-10,3000000,JPY
+        """,
+    )
+    expect run_tool(each("", "--dry-run", "--only DE01")) == CommandResult {
+      exit_code: 2,
+      stderr: "pool-statements: s.csv, line 3: currency \"JPY\" isn't the run's currency, EUR\n",
+    }
+
+    expect mails_in_all() == 0
   })
 }
 
