@@ -98,6 +98,18 @@ pub spec fn are_loans_in(loans: Loans, balances: [u8], sweeps: [u8]) -> Bool {
     })
 }
 
+// Whether no row of the sweep file names any currency but this one.
+pub spec fn are_sweeps_in(currency: [u8], sweeps: [u8]) -> Bool {
+  every row in rows_in(sweeps) { row.is_in(currency) }
+}
+
+spec fn Row.is_in(self, currency: [u8]) -> Bool {
+  opaque
+  text = @cell("currency")
+  @names.count(name => name == "currency") <= 1
+    and (is_blank(text) or text.equals_no_case_ascii(currency))
+}
+
 pub spec fn are_balances_in(loans: Loans, balances: [u8]) -> Bool {
   rows = rows_in(balances)
   loans.size == rows.size

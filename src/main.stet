@@ -211,6 +211,7 @@ fn read_loans(options: Options) -> Loans {
         first == options.balances.path()
           and second == options.sweeps.path()
           and inputs.are_loans_in(result, balances, sweeps)
+          and inputs.are_sweeps_in(options.currency, sweeps)
       }
     }
   }
