@@ -4,10 +4,9 @@
 1. **What does a statement reconcile against?** The spec names no closing balance among the inputs, and one that the tool works out always adds up. So the balances file may give the closing balance from the books, and the statement is held back unless the two are equal. Without it, nothing outside the tool confirms the statement, and the analyst's list says so. A sweep file that's cut short, has a row twice or has lost rows is then mailed as it stands. Should a statement with no booked figure be held back instead?
 2. **How long is "one day"?** We take 1/360 of a year, as money markets do. `--day-count 365` makes it 1/365, in leap years too.
 3. **Which balance earns a day's interest?** We take the balance after that day's sweeps. The month's interest is added at its end, so it doesn't compound within the month.
-4. **Can the rates or the currency vary?** We take one currency with cents, and one pair of rates, for the whole pool and the whole month. A `currency` column in the sweep file is ignored like any other, so a sweep in yen would be booked as that many euros. Should a row in another currency stop the run?
-5. **Should a second run mail everyone again?** It does, since the tool keeps no record, so the analyst has to name the ones that are left with `--only`. The alternative is a file of who was mailed for each month.
-6. **May a cell in the sweep file's other columns have several lines?** It may, as CSV allows. So if a memo has a stray quote at its start, and a later one has one at its end, the sweeps between them are read as part of the memo, and only a booked closing balance would show it. The alternative is to refuse such cells.
-7. **Does any export write amounts with three decimals?** We take it that none does. An amount from 1 to 999 that's written so, such as 15.000, is refused, since its point may mark thousands. The alternative is to read it as 15.00.
+4. **Should a second run mail everyone again?** It does, since the tool keeps no record, so the analyst has to name the ones that are left with `--only`. The alternative is a file of who was mailed for each month.
+5. **May a cell in the sweep file's other columns have several lines?** It may, as CSV allows. So if a memo has a stray quote at its start, and a later one has one at its end, the sweeps between them are read as part of the memo, and only a booked closing balance would show it. The alternative is to refuse such cells.
+6. **Does any export write amounts with three decimals?** We take it that none does. An amount from 1 to 999 that's written so, such as 15.000, is refused, since its point may mark thousands. The alternative is to read it as 15.00.
 
 ## Rules that must always hold
 1. My closing balance is my opening balance plus my net sweeps plus my interest, to the cent.
@@ -19,8 +18,10 @@
 7. The analyst is never told that a statement was mailed unless the relay took it, or that it wasn't if it may have been.
 8. If my loan reconciles, it isn't held back, and my mail has its figures, on the month and the rates that the analyst gave.
 9. In one run, I'm listed once and mailed at most once.
+10. A sweep whose `currency` cell names another currency never reaches anyone's statement.
 
 ## Other rules
+- A run has one currency, with cents, and one pair of rates, for the whole pool and the whole month.
 - A sweep dated outside the month holds back that subsidiary's statement, and so does a worked-out figure that doesn't fit in 64 bits of cents.
 - A row that can't be read, a subsidiary that's listed twice or a sweep for an unknown one stops the run before anything is mailed, even with `--only`.
 - Two identical sweep rows both count, since a subsidiary may have several bank accounts.

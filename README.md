@@ -18,6 +18,8 @@ sweeps.csv has any number of rows, in any order. A positive amount went from the
     DE01,2027-02-10,-15000.00
     DE01,2027-02-20,5000.00
 
+- It may have one `currency` column. Each of its cells has to be blank or the run's `--currency`, in any case, or the run stops. Nothing is converted. **Any other heading, such as `ccy`, is ignored,** so rename that column to have it checked.
+
 Try the month first:
 
     tmp/main --month 2027-02 --balances balances.csv --sweeps sweeps.csv \
@@ -50,6 +52,7 @@ These hold for every input, starting from the options as they were read and the 
 **The files,** if they're accepted:
 - Each row of the balances file becomes one loan, with that row's name, contact and figures.
 - Each row of the sweep file becomes one sweep, with its date and amount, on the loan that it names. Only empty rows are skipped.
+- A sweep has at most one `currency` cell, which is blank or the run's currency.
 
 **The statement:**
 - The closing balance is the opening balance plus net sweeps plus interest, to the cent, and equals the booked closing balance if there is one.

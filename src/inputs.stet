@@ -176,7 +176,8 @@ pub fn read_balances(text: Str) -> Loans {
   loans
 }
 
-pub fn add_sweeps(edit loans: Loans, text: Str) {
+pub fn add_sweeps(edit loans: Loans, text: Str, currency: Str) {
+  claim if succeeds { are_sweeps_in(currency, text) }
   claim loans.keys() == (old loans).keys()
   claim if succeeds {
     every id, loan in loans {
@@ -199,10 +200,12 @@ pub fn add_sweeps(edit loans: Loans, text: Str) {
     }
   }
 
-  var rows = open(text, sweep_columns)
+  var rows = open(text, sweep_columns, optional: ["currency"])
   spec var done: List<Row> = []
   while next_row(edit rows) {
     invariant is_open(rows.reader) and rows_in(text) == done + ahead(rows)
+    invariant current(rows).names.count(name => name == "currency") <= 1
+    invariant every row in done { row.is_in(currency) }
     invariant loans.keys() == (old loans).keys()
     invariant every id, loan in loans {
       (old loans).get(id) is some(was) and has_gained(loan, was, id, done)
@@ -217,6 +220,10 @@ pub fn add_sweeps(edit loans: Loans, text: Str) {
       else fail bad_cell(rows, "subsidiary", "in the balances file")
     date =
       Date.read(cell(rows, "date")) else fail bad_cell(rows, "date", "a date such as 2027-01-31")
+    if has_value(rows, "currency") and not cell(rows, "currency").equals_no_case_ascii(currency) {
+      fail bad_cell(rows, "currency", "the run's currency, {currency}")
+    }
+
     loan.sweeps.push(Sweep { date, amount: amount(rows, "amount") })
   }
 }
@@ -225,6 +232,9 @@ pub fn add_sweeps(edit loans: Loans, text: Str) {
 fn open(text: Str, required: [Text], optional: [Text] = []) -> Rows {
   require not required.is_empty()
   claim if succeeds { is_open(result.reader) and ahead(result) == rows_in(text) }
+  claim if succeeds {
+    every column in optional { current(result).names.count(name => name == column) <= 1 }
+  }
 
   var reader = csv.reader(text, ',')
   names = if next_filled(edit reader) {

@@ -5,7 +5,7 @@ const alpha_row = "DE01,Alpha GmbH,ann@alpha.example,10000,\n"
 
 fn read_both(balances: Str, sweeps: Str) -> Loans {
   var loans = read_balances(balances)
-  add_sweeps(edit loans, sweeps)
+  add_sweeps(edit loans, sweeps, "EUR")
   loans
 }
 
@@ -144,6 +144,34 @@ test "a mistake in the sweeps names its line" {
     ("DE01,01/02/2027,1", "date \"01/02/2027\" isn't a date such as 2027-01-31"),
   )
   expect refusal("{header}{alpha_row}", "subsidiary,date,amount\n{row}") == "2: {expected}"
+}
+
+table CurrencyCell | text: Str | is_allowed: Bool {
+  empty            | ""        | true
+  spaces           | " \u{a0}" | true
+  upper            | "EUR"     | true
+  lower            | " eur "   | true
+  quoted           | "\"Eur\"" | true
+  yen              | " jpy"    | false
+  sign             | "€"       | false
+  shorter          | "EU"      | false
+  longer           | "EURO"    | false
+  two              | "EUR USD" | false
+}
+
+test "sweeps are read just when all are in the run's currency" (cells: List<CurrencyCell>) {
+  rows = cells.map(cell => "DE01,{cell.text},2027-02-01,1\n").join("")
+  expected = if cells.find_where(cell => not cell.is_allowed) is some(at) {
+    "{at + 2}: currency \"{cells[at].text.trim()}\" isn't the run's currency, EUR"
+  } else {
+    "accepted"
+  }
+
+  for heading in ["currency", " Currency ", "CURRENCY"] {
+    expect refusal("{header}{alpha_row}", "subsidiary,{heading},date,amount\n{rows}") == expected
+  }
+
+  expect refusal("{header}{alpha_row}", "subsidiary,ccy,date,amount\n{rows}") == "accepted"
 }
 
 test "an amount is never rounded, guessed or cut at a comma" {

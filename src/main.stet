@@ -219,7 +219,7 @@ fn read_loans(options: Options) -> Loans {
   claim if succeeds { inputs.are_by_id(result) }
 
   var loans = read_file(options.balances, text => inputs.read_balances(text))
-  read_file(options.sweeps, text => inputs.add_sweeps(edit loans, text))
+  read_file(options.sweeps, text => inputs.add_sweeps(edit loans, text, options.currency))
   loans
 }
 

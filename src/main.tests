@@ -28,12 +28,19 @@ const alpha_summary = "DE01: closing -1.00 (as booked), interest -1.00, to ann@a
 const beta_summary =
   "FR01: closing -20112.00 (no booked figure), interest -112.00, to bob@beta.example"
 
+const unbooked_list = """
+  ready   DE01: closing -1.00 (no booked figure), interest -1.00, to ann@alpha.example
+  ready   FR01: closing -19610.20 (no booked figure), interest -110.20, to bob@beta.example
+  2 ready, 0 held back
+
+  """
+
 fn with_tool(scene: fn()) {
   scenarios.run(main, autostart: false, files: [("b.csv", balances), ("s.csv", sweeps)], scene)
 }
 
-fn command_line(rates: Str = usual_rates) -> Text {
-  "--month 2027-02 --balances b.csv --sweeps s.csv {rates} --currency EUR "
+fn command_line(rates: Str = usual_rates, currency: Str = "EUR") -> Text {
+  "--month 2027-02 --balances b.csv --sweeps s.csv {rates} --currency {currency} "
     + "--from treasury@group.example --relay {mail_relay_address("smtp")}"
 }
 
@@ -143,6 +150,36 @@ test "a sweep in yen stops a run in euros" with scenarios {
     }
 
     expect mails_in_all() == 0
+  })
+}
+
+test "a currency cell may be blank, or the run's currency in any case" with scenarios {
+  with_tool(() => {
+    write_file("b.csv", unbooked_balances)
+    write_file(
+      "s.csv",
+      " Currency ,subsidiary,date,amount\nEUR,DE01,2027-02-10,-15000.00\n"
+        + " eur ,FR01,2027-02-11,500.00\n,DE01,2027-02-20,5000.00\n",
+    )
+    expect run_tool("--dry-run") == CommandResult { stdout: unbooked_list }
+  })
+}
+
+test "a run in dollars stops for a sweep in euros, or a second currency column" with scenarios {
+  (text, message) = each(
+    (
+      "subsidiary,date,amount,CURRENCY\nDE01,2027-02-10,-15000.00,USD\nFR01,2027-02-11,500.00,EUR\n",
+      "line 3: currency \"EUR\" isn't the run's currency, USD",
+    ),
+    (
+      "subsidiary,date,amount,currency,Currency\nDE01,2027-02-10,-15000.00,USD,USD\n",
+      "line 1: there is more than one column \"currency\"",
+    ),
+  )
+  with_tool(() => {
+    write_file("s.csv", text)
+    expect run_command("{command_line(currency: "USD")} --dry-run --only DE01")
+      == CommandResult { exit_code: 2, stderr: "pool-statements: s.csv, {message}\n" }
   })
 }
 

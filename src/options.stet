@@ -11,7 +11,7 @@ import ./relay { Security }
 pub data Options {
   month: YearMonth,  // the month, such as 2027-02
   balances: cli.File,  // CSV of subsidiary, name, contact, opening and optionally closing
-  sweeps: cli.File,  // CSV of subsidiary, date and amount
+  sweeps: cli.File,  // CSV of subsidiary, date, amount and optionally currency
   lending_rate: Rate,  // yearly, on what a subsidiary is owed, such as 3.25%
   borrowing_rate: Rate,  // yearly, on what a subsidiary owes
   day_count: DaysInYear = 360,  // days in a year of interest, 360 or 365
