@@ -183,6 +183,31 @@ test "a run in dollars stops for a sweep in euros, or a second currency column" 
   })
 }
 
+test "two stray quotes stop the run, and don't swallow a sweep" with scenarios {
+  (text, line) = each(
+    (
+      "subsidiary,date,amount,memo\nDE01,2027-02-10,-15000.00,ZBA\n"
+        + "FR01,2027-02-11,500.00,\"\nDE01,2027-02-20,5000.00,\"\n",
+      3,
+    ),
+    (
+      "subsidiary,date,amount,\"memo\nDE01,2027-02-10,-15000.00,ZBA\"\n"
+        + "DE01,2027-02-20,5000.00,ZBA\n",
+      1,
+    ),
+  )
+  with_tool(() => {
+    write_file("b.csv", unbooked_balances)
+    write_file("s.csv", text)
+    expect run_tool(each("", "--dry-run", "--only DE01")) == CommandResult {
+      exit_code: 2,
+      stderr: "pool-statements: s.csv, line {line}: a cell has a line break, so a quote may be stray\n",
+    }
+
+    expect mails_in_all() == 0
+  })
+}
+
 test "a relay that can't be used is tried only once" with scenarios {
   with_tool(() => {
     _ = mail_relay_address("smtp")
