@@ -110,6 +110,19 @@ spec fn Row.is_in(self, currency: [u8]) -> Bool {
     and (is_blank(text) or text.equals_no_case_ascii(currency))
 }
 
+// Whether no row runs on into another line, be it the header, a sweep or an empty row.
+pub spec fn are_rows_lines(file: [u8]) -> Bool { is_unbroken(csv.without_bom(file, true)) }
+
+spec fn is_unbroken(text: [u8]) -> Bool {
+  opaque
+  every cells in csv.table_of(text, ',') { is_one_line(cells) }
+}
+
+spec fn is_one_line(cells: [List<u8>]) -> Bool {
+  opaque
+  every text in cells { not text.has('\n') and not text.has('\r') }
+}
+
 pub spec fn are_balances_in(loans: Loans, balances: [u8]) -> Bool {
   rows = rows_in(balances)
   loans.size == rows.size

@@ -238,6 +238,46 @@ test "each sweep goes to its own loan, once" (rows: List<(Bool, Money)>) {
   }
 }
 
+table Memo | text: Str                                | is_stray: Bool {
+  plain    | "ZBA"                                    | false
+  quoted   | "\"the \"\"main\"\" account, at night\"" | false
+  ditto    | "\""                                     | true
+  opening  | "\"ZBA"                                  | true
+  closing  | "ZBA\""                                  | true
+}
+
+data Line { is_alpha: Bool, money: Money, memo: Memo }
+
+test "each line is one sweep on its own loan, or the file is refused for a stray quote" (
+  heading: Memo,
+  lines: List<Line>,
+  empty_rows: List<EmptyRow>,
+) {
+  is_memo_first = each(true, false)
+  line_end = each("\n", "\r\n")
+  var rows: List<(Text, Memo)> = [("subsidiary,date,amount", heading)]
+  for line in lines {
+    rows.push(("{if line.is_alpha { "DE01" } else { "FR01" }},2027-02-01,{line.money}", line.memo))
+  }
+
+  texts = rows.map(((cells, memo)) => {
+    if is_memo_first { "{memo.text},{cells}" } else { "{cells},{memo.text}" }
+  })
+
+  loans = read_both(
+    "{header}{alpha_row}FR01,Beta,bob@beta.example,5,\n",
+    with_empty_rows(texts, empty_rows).replace("\n", line_end),
+  ) catch _ {
+    expect rows.any(row => row.1.is_stray)
+    return
+  }
+
+  for id, loan in loans {
+    own = lines.filter(line => line.is_alpha == (id == "DE01"))
+    expect loan.sweeps == own.map(line => sweep("2027-02-01", line.money))
+  }
+}
+
 test "damaged files are read or refused, without a panic" (position: u16, new_byte: u8?) {
   var both = copy "{header}{alpha_row}|subsidiary,date,amount\nDE01,2027-02-01,\"-1.50\"\n".bytes
   index = Int(position) % both.size

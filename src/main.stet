@@ -212,6 +212,7 @@ fn read_loans(options: Options) -> Loans {
           and second == options.sweeps.path()
           and inputs.are_loans_in(result, balances, sweeps)
           and inputs.are_sweeps_in(options.currency, sweeps)
+          and inputs.are_rows_lines(sweeps)
       }
     }
   }
