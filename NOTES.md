@@ -5,8 +5,7 @@
 2. **How long is "one day"?** We take 1/360 of a year, as money markets do. `--day-count 365` makes it 1/365, in leap years too.
 3. **Which balance earns a day's interest?** We take the balance after that day's sweeps. The month's interest is added at its end, so it doesn't compound within the month.
 4. **Should a second run mail everyone again?** It does, since the tool keeps no record, so the analyst has to name the ones that are left with `--only`. The alternative is a file of who was mailed for each month.
-5. **May a cell in the sweep file's other columns have several lines?** It may, as CSV allows. So if a memo has a stray quote at its start, and a later one has one at its end, the sweeps between them are read as part of the memo, and only a booked closing balance would show it. The alternative is to refuse such cells.
-6. **Does any export write amounts with three decimals?** We take it that none does. An amount from 1 to 999 that's written so, such as 15.000, is refused, since its point may mark thousands. The alternative is to read it as 15.00.
+5. **Does any export write amounts with three decimals?** We take it that none does. An amount from 1 to 999 that's written so, such as 15.000, is refused, since its point may mark thousands. The alternative is to read it as 15.00.
 
 ## Rules that must always hold
 1. My closing balance is my opening balance plus my net sweeps plus my interest, to the cent.
@@ -19,6 +18,7 @@
 8. If my loan reconciles, it isn't held back, and my mail has its figures, on the month and the rates that the analyst gave.
 9. In one run, I'm listed once and mailed at most once.
 10. A sweep whose `currency` cell names another currency never reaches anyone's statement.
+11. If the sweep file is accepted, each line below its header that isn't an empty row is exactly one sweep, on the loan that it names.
 
 ## Other rules
 - A run has one currency, with cents, and one pair of rates, for the whole pool and the whole month.
@@ -26,6 +26,7 @@
 - A row that can't be read, a subsidiary that's listed twice or a sweep for an unknown one stops the run before anything is mailed, even with `--only`.
 - Two identical sweep rows both count, since a subsidiary may have several bank accounts.
 - Files are UTF-8 with commas. Columns come in any order and any case, cells are trimmed, and empty rows are skipped.
+- No cell of the sweep file has several lines. A line break is an LF or a CR, and counts even at a cell's edge, or in a row that's otherwise empty.
 - A sweep or `--only` has to spell a subsidiary's id exactly. Two ids in the balances file that differ only in case, extra spaces or invisible characters count as one that's listed twice.
 - The sweep file may have other columns, which are ignored. The balances file may not, so that a misspelled `closing` is noticed. A file is refused if a column that's read comes twice, or a row that isn't empty is wider or narrower than the header.
 - An amount has no thousands separators, no exponent and no fraction of a cent. Dates are written as 2027-02-10.

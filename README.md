@@ -19,6 +19,7 @@ sweeps.csv has any number of rows, in any order. A positive amount went from the
     DE01,2027-02-20,5000.00
 
 - It may have one `currency` column. Each of its cells has to be blank or the run's `--currency`, in any case, or the run stops. Nothing is converted. **Any other heading, such as `ccy`, is ignored,** so rename that column to have it checked.
+- No cell may have a line break, not even a memo or a heading, since nobody can tell that from two stray quotes that swallow the sweeps between them. The run stops, and gives the line on which the row begins. A quoted cell on one line may hold commas and doubled quotes.
 
 Try the month first:
 
@@ -52,6 +53,7 @@ These hold for every input, starting from the options as they were read and the 
 **The files,** if they're accepted:
 - Each row of the balances file becomes one loan, with that row's name, contact and figures.
 - Each row of the sweep file becomes one sweep, with its date and amount, on the loan that it names. Only empty rows are skipped.
+- No cell of the sweep file has a line break, so no row hides another line's sweep.
 - A sweep has at most one `currency` cell, which is blank or the run's currency.
 
 **The statement:**

@@ -14,10 +14,11 @@ pub type Loans = Map<Text, Loan>
 
 const balance_columns: List<Text> = ["subsidiary", "name", "contact", "opening"]
 const sweep_columns: List<Text> = ["subsidiary", "date", "amount"]
+const stray_quote_message = "a cell has a line break, so a quote may be stray"
 
 // A file's rows below its header. csv.named_reader won't do, since it fails on an empty row of
 // another width, and takes one for the header if it comes first.
-type Rows { reader: csv.Reader, names: List<Text> }
+type Rows { reader: csv.Reader, names: List<Text>, allows_line_breaks: Bool }
 
 // A row of a file as the claims see it, with the names of the file's columns.
 pub spec data Row { names: List<List<u8>>, cells: List<List<u8>> }
@@ -153,7 +154,7 @@ pub fn read_balances(text: Str) -> Loans {
     every id, loan in result { loan.id == id and loan.sweeps.is_empty() }
   }
 
-  var rows = open(text, balance_columns, optional: ["closing"])
+  var rows = open(text, balance_columns, optional: ["closing"], allows_line_breaks: true)
 
   // If it were ignored, a misspelled "closing" would turn off the comparison with the books.
   if rows.names.first_where(name => name != "closing" and not balance_columns.has(name))
@@ -190,7 +191,7 @@ pub fn read_balances(text: Str) -> Loans {
 }
 
 pub fn add_sweeps(edit loans: Loans, text: Str, currency: Str) {
-  claim if succeeds { are_sweeps_in(currency, text) }
+  claim if succeeds { are_sweeps_in(currency, text) and are_rows_lines(text) }
   claim loans.keys() == (old loans).keys()
   claim if succeeds {
     every id, loan in loans {
@@ -213,10 +214,12 @@ pub fn add_sweeps(edit loans: Loans, text: Str, currency: Str) {
     }
   }
 
-  var rows = open(text, sweep_columns, optional: ["currency"])
+  var rows = open(text, sweep_columns, optional: ["currency"], allows_line_breaks: false)
   spec var done: List<Row> = []
   while next_row(edit rows) {
     invariant is_open(rows.reader) and rows_in(text) == done + ahead(rows)
+    invariant not rows.allows_line_breaks
+    invariant are_rows_lines(text) == is_unbroken(rows.reader.remaining())
     invariant current(rows).names.count(name => name == "currency") <= 1
     invariant every row in done { row.is_in(currency) }
     invariant loans.keys() == (old loans).keys()
@@ -242,21 +245,25 @@ pub fn add_sweeps(edit loans: Loans, text: Str, currency: Str) {
 }
 
 // The header has to name each required column once, and may name an optional one once.
-fn open(text: Str, required: [Text], optional: [Text] = []) -> Rows {
+fn open(text: Str, required: [Text], optional: [Text], allows_line_breaks: Bool) -> Rows {
   require not required.is_empty()
   claim if succeeds { is_open(result.reader) and ahead(result) == rows_in(text) }
   claim if succeeds {
     every column in optional { current(result).names.count(name => name == column) <= 1 }
   }
 
+  claim if succeeds and not allows_line_breaks {
+    not result.allows_line_breaks and are_rows_lines(text) == is_unbroken(result.reader.remaining())
+  }
+
   var reader = csv.reader(text, ',')
-  names = if next_filled(edit reader) {
+  names = if next_filled(edit reader, allows_line_breaks) {
     reader.row.map(name => name.trim().lower_ascii())
   } else {
     []
   }
 
-  rows = Rows { reader, names }
+  rows = Rows { reader, names, allows_line_breaks }
 
   // The first row that isn't empty has become the names, and the rest are still ahead.
   spec table = filled(csv.without_bom(text, true))
@@ -283,6 +290,12 @@ fn open(text: Str, required: [Text], optional: [Text] = []) -> Rows {
 fn next_row(edit rows: Rows) -> Bool {
   proved require is_open(rows.reader)
   claim is_open(rows.reader) and rows.names == old rows.names
+  claim rows.allows_line_breaks == old rows.allows_line_breaks
+  claim if succeeds and not rows.allows_line_breaks {
+    is_unbroken((old rows).reader.remaining())
+      == (not result or is_unbroken(rows.reader.remaining()))
+  }
+
   claim if succeeds {
     ahead(old rows) == if result { [current(rows)] + ahead(rows) } else { [] }
   }
@@ -290,7 +303,7 @@ fn next_row(edit rows: Rows) -> Bool {
   // Otherwise 1,000 would be read as 1, and the rest dropped.
   claim if succeeds and result { rows.reader.row.size == rows.names.size }
 
-  if not next_filled(edit rows.reader) { return false }
+  if not next_filled(edit rows.reader, rows.allows_line_breaks) { return false }
   if rows.reader.row.size != rows.names.size {
     fail mistake(rows, "a row has a different number of cells than the header")
   }
@@ -299,7 +312,7 @@ fn next_row(edit rows: Rows) -> Bool {
 }
 
 // Skips rows that have only commas and spaces, which a spreadsheet leaves where cells were cleared.
-fn next_filled(edit reader: csv.Reader) -> Bool {
+fn next_filled(edit reader: csv.Reader, allows_line_breaks: Bool) -> Bool {
   proved require is_open(reader)
   claim is_open(reader)
   claim if succeeds {
@@ -311,15 +324,28 @@ fn next_filled(edit reader: csv.Reader) -> Bool {
       }
   }
 
+  claim if succeeds and not allows_line_breaks {
+    is_unbroken((old reader).remaining()) == (not result or is_unbroken(reader.remaining()))
+  }
+
   loop {
     invariant is_open(reader) and filled(reader.remaining()) == filled((old reader).remaining())
+    invariant allows_line_breaks
+      or is_unbroken(reader.remaining()) == is_unbroken((old reader).remaining())
 
     spec was = reader.remaining()
     has_row = reader.next() catch e { fail Mistake { line: e.line, message: "{e.kind.message()}" } }
     if not has_row { return false }
 
+    // CSV reads all the lines between two stray quotes as one cell, whatever rows they hold.
+    if not allows_line_breaks and reader.row.any(text => has_line_break(text)) {
+      fail Mistake { line: reader.line, message: stray_quote_message }
+    }
+
     spec cells = reader.row.map(text => text.bytes)
     prove csv.table_of(was, ',') == [cells] + csv.table_of(reader.remaining(), ',')
+    prove is_one_line(cells) == not reader.row.any(text => has_line_break(text))
+    prove is_unbroken(was) == (is_one_line(cells) and is_unbroken(reader.remaining()))
     prove is_empty_row(cells) == reader.row.all(text => text.is_blank())
     prove filled(was)
       == if is_empty_row(cells) {
@@ -331,6 +357,8 @@ fn next_filled(edit reader: csv.Reader) -> Bool {
     if reader.row.any(text => not text.is_blank()) { return true }
   }
 }
+
+fn has_line_break(text: Str) -> Bool { text.has('\n') or text.has('\r') }
 
 fn cell(rows: Rows, column: Str) -> Str {
   claim result == current(rows).cell(column)

@@ -278,6 +278,19 @@ test "each line is one sweep on its own loan, or the file is refused for a stray
   }
 }
 
+test "a line break in any cell of the sweep file is refused, at the line where its row begins" {
+  row = each(
+    "DE01,2027-02-01,1,\"two\nlines\"",
+    "DE01,2027-02-01,1,\"two\r\nlines\"",
+    "DE01,2027-02-01,1,\"two\rlines\"",
+    "DE01,2027-02-01,\"1\n\",",                    // Trimming would hide it.
+    "DE01,\"2027-02-01,1,\nDE01,2027-02-01,1,\"",  // The row is too narrow as well.
+    ",,,\"\n\"",                                   // Neither of these lines is an empty row.
+  )
+  expect refusal("{header}{alpha_row}", "subsidiary,date,amount,memo\n\n,,,\n{row}\n")
+    == "4: a cell has a line break, so a quote may be stray"
+}
+
 test "damaged files are read or refused, without a panic" (position: u16, new_byte: u8?) {
   var both = copy "{header}{alpha_row}|subsidiary,date,amount\nDE01,2027-02-01,\"-1.50\"\n".bytes
   index = Int(position) % both.size

@@ -208,6 +208,20 @@ test "two stray quotes stop the run, and don't swallow a sweep" with scenarios {
   })
 }
 
+test "a cell on one line may hold commas and doubled quotes, with Windows line ends"
+    with scenarios {
+  with_tool(() => {
+    write_file("b.csv", unbooked_balances)
+    write_file(
+      "s.csv",
+      "subsidiary,date,amount,memo\r\nDE01,2027-02-10,-15000.00,\"ZBA, night\"\r\n\r\n"
+        + "FR01,2027-02-11,500.00,\"\"\"\"\r\n"
+        + "DE01,2027-02-20,5000.00,\"the \"\"main\"\" account\"\r\n",
+    )
+    expect run_tool("--dry-run") == CommandResult { stdout: unbooked_list }
+  })
+}
+
 test "a relay that can't be used is tried only once" with scenarios {
   with_tool(() => {
     _ = mail_relay_address("smtp")
