@@ -291,6 +291,12 @@ test "a line break in any cell of the sweep file is refused, at the line where i
     == "4: a cell has a line break, so a quote may be stray"
 }
 
+test "two stray quotes in the balances file don't put one subsidiary's figures in another's name" {
+  balances = "subsidiary,contact,opening,name\n"
+    + "DE01,ann@alpha.example,10000.00,\"\nFR01,bob@beta.example,-20000.00,\"\n"
+  expect refusal(balances) == "2: a cell has a line break, so a quote may be stray"
+}
+
 test "damaged files are read or refused, without a panic" (position: u16, new_byte: u8?) {
   var both = copy "{header}{alpha_row}|subsidiary,date,amount\nDE01,2027-02-01,\"-1.50\"\n".bytes
   index = Int(position) % both.size
