@@ -297,6 +297,36 @@ test "two stray quotes in the balances file don't put one subsidiary's figures i
   expect refusal(balances) == "2: a cell has a line break, so a quote may be stray"
 }
 
+test "wherever two quotes fall in the balances file, each line is one loan or the file is refused" {
+  // Each column gets a turn at being the first, and the last.
+  turn = each(0..5)
+  (keeps_first, keeps_second) = (each(true, false), each(true, false))
+  lines = [
+    header.trim(),
+    "A,Alpha,a@a.example,1,",
+    "B,Beta,b@b.example,2,3",
+    "C,Gamma,c@c.example,4,",
+  ]
+  cells = lines.flat_map(line => {
+    parts = line.split(',').map(part => "{part}")
+    parts[turn..] + parts[..turn]
+  })
+
+  for second in 0..cells.size {
+    for first in 0..second {
+      var quoted = copy cells
+      quoted[first] = if keeps_first { "\"{cells[first]}" } else { "\"" }
+      quoted[second] = if keeps_second { "{cells[second]}\"" } else { "\"" }
+      loans = read_balances(quoted.chunks(5).map(row => row.join(",")).join("\n")) catch _ {
+        continue
+      }
+
+      expect loans.values().map(loan => (loan.id, loan.name))
+        == [("A", "Alpha"), ("B", "Beta"), ("C", "Gamma")]
+    }
+  }
+}
+
 test "damaged files are read or refused, without a panic" (position: u16, new_byte: u8?) {
   var both = copy "{header}{alpha_row}|subsidiary,date,amount\nDE01,2027-02-01,\"-1.50\"\n".bytes
   index = Int(position) % both.size
