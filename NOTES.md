@@ -27,6 +27,7 @@
 - Two identical sweep rows both count, since a subsidiary may have several bank accounts.
 - Files are UTF-8 with commas. Columns come in any order and any case, cells are trimmed, and empty rows are skipped.
 - No cell of the sweep file has several lines. A line break is an LF or a CR, and counts even at a cell's edge, or in a row that's otherwise empty.
+- In the balances file, a line break at a cell's edge is trimmed, unless the cell also has as many commas as a whole row. Then a quote may be stray, and the file is refused.
 - A sweep or `--only` has to spell a subsidiary's id exactly. Two ids in the balances file that differ only in case, extra spaces or invisible characters count as one that's listed twice.
 - The sweep file may have other columns, which are ignored. The balances file may not, so that a misspelled `closing` is noticed. A file is refused if a column that's read comes twice, or a row that isn't empty is wider or narrower than the header.
 - An amount has no thousands separators, no exponent and no fraction of a cent. Dates are written as 2027-02-10.

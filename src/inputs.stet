@@ -172,6 +172,8 @@ pub fn read_balances(text: Str) -> Loans {
     invariant every id, _ in loans { seen.has(as_read(id)) }
 
     spec done = done + [current(rows)]
+    if hides_a_row(rows) { fail mistake(rows, stray_quote_message) }
+
     id = label(rows, "subsidiary")
     if not seen.add(as_read(id)) { fail mistake(rows, "subsidiary \"{id}\" is listed twice") }
 
@@ -359,6 +361,11 @@ fn next_filled(edit reader: csv.Reader, allows_line_breaks: Bool) -> Bool {
 }
 
 fn has_line_break(text: Str) -> Bool { text.has('\n') or text.has('\r') }
+
+// Between stray quotes on two lines, a cell has the end of one row and the start of another.
+fn hides_a_row(rows: Rows) -> Bool {
+  rows.reader.row.any(text => has_line_break(text) and text.count(",") >= rows.names.size - 1)
+}
 
 fn cell(rows: Rows, column: Str) -> Str {
   claim result == current(rows).cell(column)

@@ -297,6 +297,11 @@ test "two stray quotes in the balances file don't put one subsidiary's figures i
   expect refusal(balances) == "2: a cell has a line break, so a quote may be stray"
 }
 
+test "a line break at the edge of a name is trimmed, if it can't be hiding a row" {
+  loans = read_balances("{header}DE01,\"Alpha, Inc.\n\",ann@alpha.example,1,")
+  expect loans.values().map(loan => loan.name) == ["Alpha, Inc."]
+}
+
 test "wherever two quotes fall in the balances file, each line is one loan or the file is refused" {
   // Each column gets a turn at being the first, and the last.
   turn = each(0..5)
