@@ -318,11 +318,15 @@ test "wherever two quotes fall in the balances file, each line is one loan or th
   })
 
   for second in 0..cells.size {
-    for first in 0..second {
+    for first in 0..=second {
+      // Around one cell, the quotes aren't stray. A cell that isn't kept becomes a ditto mark.
       var quoted = copy cells
-      quoted[first] = if keeps_first { "\"{cells[first]}" } else { "\"" }
-      quoted[second] = if keeps_second { "{cells[second]}\"" } else { "\"" }
+      if first < second and not keeps_first { quoted[first] = "" }
+      if first < second and not keeps_second { quoted[second] = "" }
+      quoted[first] = "\"{quoted[first]}"
+      quoted[second] += "\""
       loans = read_balances(quoted.chunks(5).map(row => row.join(",")).join("\n")) catch _ {
+        expect first < second
         continue
       }
 
