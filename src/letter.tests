@@ -74,3 +74,9 @@ test "a 365-day year shows in the mail's terms and totals, and on each day of it
   expect lines[11] == "2027-02-10,-2000000.00,-1000000.00,7.2000,-197.26"
   expect lines[30..] == ["Total,-2000000.00,,,-2860.27", "Closing,,-1002860.27,,"]
 }
+
+test "a slash in an id doesn't make the attachment's name a path" {
+  mail = letter_for(Loan { ..alpha(), id: "UK/01" })
+  expect mail.attachments.map(file => file.name) == ["loan-statement-UK_01-2027-02.csv"]
+  expect mail.text.contains("Alpha GmbH (UK/01)")
+}
