@@ -21,7 +21,14 @@ pub spec fn is_mail_for(mail: smtp.Mail, statement: Statement, letterhead: Lette
     and is_body_for(mail.text, statement, letterhead.currency)
     and mail.html is none
     and mail.attachments.size == 1
+    and is_plain_name(mail.attachments[0].name)
     and is_sheet_for(mail.attachments[0].bytes, statement, letterhead.currency)
+}
+
+// Whether it has nothing that would make it a path, or that Windows reserves.
+spec fn is_plain_name(name: [u8]) -> Bool {
+  opaque
+  every byte in name { not `/\:*?"<>|`.has(byte) }
 }
 
 pub fn compose(statement: Statement, letterhead: Letterhead) -> smtp.Mail {

@@ -80,3 +80,19 @@ test "a slash in an id doesn't make the attachment's name a path" {
   expect mail.attachments.map(file => file.name) == ["loan-statement-UK_01-2027-02.csv"]
   expect mail.text.contains("Alpha GmbH (UK/01)")
 }
+
+table IdPart  | in_id: Str   | in_name: Str {
+  slash       | "/"          | "_"
+  backslash   | `\`          | "_"
+  others      | `:*?"<>|`    | "_______"
+  letters     | "Ré1"        | "Ré1"
+  punctuation | " _-..&'(%;" | " _-..&'(%;"
+}
+
+test "the attachment's name keeps all of the id that a file's name may have" (parts: List<IdPart>) {
+  id = parts.map(part => part.in_id).join("")
+  mail = letter_for(Loan { ..alpha(), id })
+  expect mail.attachments.map(file => file.name)
+    == ["loan-statement-{parts.map(part => part.in_name).join("")}-2027-02.csv"]
+  expect mail.text.contains("Alpha GmbH ({id})")
+}
