@@ -33,6 +33,7 @@
 - An amount has no thousands separators, no exponent and no fraction of a cent. Dates are written as 2027-02-10.
 - A rate needs its % sign, has up to four decimals and may be negative.
 - A subsidiary has one contact, whose address is ASCII. It gets a statement even if it had no sweeps.
+- In the attachment's name, each of `/ \ : * ? " < > |` in the id becomes `_`. The list, the mail's text and `--only` keep the id as it's written.
 - The sheet shows no rate for a day whose balance is zero.
 - No mail is retried. If the relay can't be reached, or refuses TLS or the login, the remaining statements aren't tried, and are listed as unsent.
 - The password is never sent without TLS. If the login is refused, the list gives just the relay's code, since its words may quote the password.

@@ -66,6 +66,7 @@ These hold for every input, starting from the options as they were read and the 
 - The program uses the network only to mail such a statement, addressed to its contact alone, and never in a dry run.
 - That statement is for a loan in the files, with the month, the rates and the day count that the analyst gave.
 - The mail's text has its period, totals, rates and day count, each with its label, and says who owes whom. The sheet, read as CSV, has its figures and each day's rate, and no other rows.
+- The attachment's name has none of `/ \ : * ? " < > |`.
 - Unless `--security plain` is given, TLS is up before the SMTP client gets the mail or the password.
 
 **The list,** of every subsidiary or of those that `--only` names:
@@ -82,4 +83,4 @@ The proofs stop at Stet's libraries. They rely on those to read and write CSV, d
 - That a working relay gets the mail: connecting, signing in, and passing the SMTP client's bytes to it. A script also breaks a real relay at each stage of a mail, and sets the list beside what the relay got.
 - Which failures make the relay unusable, so that the remaining statements aren't tried.
 - What a line of the list says after its first word, including that it doesn't quote the password, and the counts on the last line.
-- The mail's other wording, and how it looks when it arrives. A script compares 980 mails and their sheets, from 600,000 sweeps and with both day counts, with a model in exact fractions.
+- The mail's other wording, the rest of the attachment's name, and how the mail looks when it arrives. A script compares 980 mails and their sheets, from 600,000 sweeps and with both day counts, with a model in exact fractions.

@@ -41,12 +41,24 @@ pub fn compose(statement: Statement, letterhead: Letterhead) -> smtp.Mail {
     text: body(statement, letterhead.currency),
     attachments: [
       smtp.Attachment {
-        name: "loan-statement-{statement.loan.id}-{statement.month}.csv",
+        name: plain_name("loan-statement-{statement.loan.id}-{statement.month}.csv"),
         media_type: "text/csv",
         bytes: sheet(statement, letterhead.currency).into_bytes(),
       },
     ],
   }
+}
+
+fn plain_name(name: Str) -> Text {
+  claim is_plain_name(result)
+
+  var plain = ""
+  for char in name.chars {
+    is_reserved = char is '/' | '\\' | ':' | '*' | '?' | '"' | '<' | '>' | '|'
+    plain.push_char(if is_reserved { '_' } else { char })
+  }
+
+  plain
 }
 
 // Whether the text gives the statement's period, totals and terms, each on a line with its label.

@@ -284,6 +284,24 @@ test "once a held statement is mended, --only mails it and no others again" with
   })
 }
 
+test "the list and --only keep an id as it's written" with scenarios {
+  with_tool(() => {
+    write_file(
+      "b.csv",
+      "subsidiary,name,contact,opening\nUK/01,Delta Ltd,una@delta.example,10000.00\n"
+        + "UK_01,Echo Ltd,eve@echo.example,0.00\n",
+    )
+    write_file(
+      "s.csv",
+      "subsidiary,date,amount,currency\nUK/01,2027-02-15,10000.00,GBP\nUK_01,2027-02-15,1.00,GBP\n",
+    )
+    expect run_command("{command_line(currency: "GBP")} --dry-run --only UK/01") == CommandResult {
+      stdout: "ready   UK/01: closing 20042.00 (no booked figure), interest 42.00, "
+        + "to una@delta.example\n1 ready, 0 held back\n",
+    }
+  })
+}
+
 test "--only refuses a subsidiary that isn't in the balances file" with scenarios {
   with_tool(() => {
     expect run_tool("--only DE01 --only FR1") == CommandResult {
