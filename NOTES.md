@@ -1,11 +1,7 @@
 # Notes
 
 ## Open questions about the spec
-1. **What does a statement reconcile against?** The spec names no closing balance among the inputs, and one that the tool works out always adds up. So the balances file may give the closing balance from the books, and the statement is held back unless the two are equal. Without it, nothing outside the tool confirms the statement, and the analyst's list says so. A sweep file that's cut short, has a row twice or has lost rows is then mailed as it stands. Should a statement with no booked figure be held back instead?
-2. **How long is "one day"?** We take 1/360 of a year, as money markets do. `--day-count 365` makes it 1/365, in leap years too.
-3. **Which balance earns a day's interest?** We take the balance after that day's sweeps. The month's interest is added at its end, so it doesn't compound within the month.
-4. **Should a second run mail everyone again?** It does, since the tool keeps no record, so the analyst has to name the ones that are left with `--only`. The alternative is a file of who was mailed for each month.
-5. **Does any export write amounts with three decimals?** We take it that none does. An amount from 1 to 999 that's written so, such as 15.000, is refused, since its point may mark thousands. The alternative is to read it as 15.00.
+None.
 
 ## Rules that must always hold
 1. My closing balance is my opening balance plus my net sweeps plus my interest, to the cent.
@@ -21,7 +17,11 @@
 11. If the sweep file is accepted, each line below its header that isn't an empty row is exactly one sweep, on the loan that it names.
 
 ## Other rules
+- A statement reconciles against the booked closing balance, which is optional. A statement without one is mailed, and listed with "no booked figure".
+- A day is 1/360 of a year, unless `--day-count 365` is given. Then it's 1/365, in leap years too.
+- Interest is on the balance after the day's sweeps, and doesn't compound within the month.
 - A run has one currency, with cents, and one pair of rates, for the whole pool and the whole month.
+- No record is kept between runs, so a second run mails afresh.
 - A sweep dated outside the month holds back that subsidiary's statement, and so does a worked-out figure that doesn't fit in 64 bits of cents.
 - A row that can't be read, a subsidiary that's listed twice or a sweep for an unknown one stops the run before anything is mailed, even with `--only`.
 - Two identical sweep rows both count, since a subsidiary may have several bank accounts.
@@ -29,8 +29,9 @@
 - No cell of the sweep file has several lines. A line break is an LF or a CR, and counts even at a cell's edge, or in a row that's otherwise empty.
 - In the balances file, a line break at a cell's edge is trimmed, unless the cell also has as many commas as a whole row. Then a quote may be stray, and the file is refused.
 - A sweep or `--only` has to spell a subsidiary's id exactly. Two ids in the balances file that differ only in case, extra spaces or invisible characters count as one that's listed twice.
-- The sweep file may have other columns, which are ignored. The balances file may not, so that a misspelled `closing` is noticed. A file is refused if a column that's read comes twice, or a row that isn't empty is wider or narrower than the header.
+- The sweep file may have columns besides `subsidiary`, `date`, `amount` and `currency`, which are ignored. The balances file may not, so that a misspelled `closing` is noticed. A file is refused if a column that's read comes twice, or a row that isn't empty is wider or narrower than the header.
 - An amount has no thousands separators, no exponent and no fraction of a cent. Dates are written as 2027-02-10.
+- An amount from 1 to 999 with three decimals, such as `15.000`, is refused, since its point may mark thousands.
 - A rate needs its % sign, has up to four decimals and may be negative.
 - A subsidiary has one contact, whose address is ASCII. It gets a statement even if it had no sweeps.
 - In the attachment's name, each of `/ \ : * ? " < > |` in the id becomes `_`. The list, the mail's text and `--only` keep the id as it's written.

@@ -20,6 +20,7 @@ sweeps.csv has any number of rows, in any order. A positive amount went from the
 
 - It may have one `currency` column. Each of its cells has to be blank or the run's `--currency`, in any case, or the run stops. Nothing is converted. **Any other heading, such as `ccy`, is ignored,** so rename that column to have it checked.
 - No cell may have a line break, not even a memo or a heading, since nobody can tell that from two stray quotes that swallow the sweeps between them. The run stops, and gives the line on which the row begins. A quoted cell on one line may hold commas and doubled quotes.
+- Write amounts without thousands separators. An unquoted `1,500.00`, in a row that also leaves out its last column, looks just like a good row, and is read as 1.00. Only a booked closing balance would show that.
 
 Try the month first:
 
@@ -80,6 +81,7 @@ The proofs stop at Stet's libraries. They rely on those to read and write CSV, d
 ## What's only tested
 - Reading the command line and the login.
 - Which files are refused, and the messages. The proofs alone would let every file be refused. They'd also let 15.000 be read as fifteen, and two ids that look alike count as two subsidiaries.
+- That a row with no line break in it is just one line of the file, which is up to the CSV library, and that stray quotes can't hide a row of the balances file.
 - That a working relay gets the mail: connecting, signing in, and passing the SMTP client's bytes to it. A script also breaks a real relay at each stage of a mail, and sets the list beside what the relay got.
 - Which failures make the relay unusable, so that the remaining statements aren't tried.
 - What a line of the list says after its first word, including that it doesn't quote the password, and the counts on the last line.
