@@ -54,7 +54,7 @@ These hold for every input, starting from the options as they were read and the 
 **The files,** if they're accepted:
 - Each row of the balances file becomes one loan, with that row's name, contact and figures.
 - Each row of the sweep file becomes one sweep, with its date and amount, on the loan that it names. Only empty rows are skipped.
-- No cell of the sweep file has a line break, so no row hides another line's sweep.
+- No cell of the sweep file has a line break, in the header or in any other row.
 - A sweep has at most one `currency` cell, which is blank or the run's currency.
 
 **The statement:**
