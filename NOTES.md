@@ -15,12 +15,21 @@ None.
 9. In one run, I'm listed once and mailed at most once.
 10. A sweep whose `currency` cell names another currency never reaches anyone's statement.
 11. If the sweep file is accepted, each line below its header that isn't an empty row is exactly one sweep, on the loan that it names.
+12. Each day of my statement uses the rates in force for me on that day, whatever the order of the rows.
+13. My mail and sheet show just the rates that were in force for me, against the right days.
+14. Another subsidiary's terms never change my statement.
 
 ## Other rules
 - A statement reconciles against the booked closing balance, which is optional. A statement without one is mailed, and listed with "no booked figure".
 - A day is 1/360 of a year, unless `--day-count 365` is given. Then it's 1/365, in leap years too.
 - Interest is on the balance after the day's sweeps, and doesn't compound within the month.
-- A run has one currency, with cents, and one pair of rates, for the whole pool and the whole month.
+- A run has one currency, with cents.
+- A run takes either `--rates`, or both `--lending-rate` and `--borrowing-rate`, which are for the whole pool and the whole month. Any other mix is a mistake, whose message names `--rates`.
+- A row of the rates file is in force from its date until the next row by date for the same subsidiary, or for the pool if its `subsidiary` is blank. A subsidiary has the pool's rates until its first row, and a later pool row doesn't end its own terms.
+- A subsidiary's rate is fixed, or is the pool's rate of the same column on that day, with any margin added exactly before the interest is worked out. The result may be negative.
+- If the pool's rate plus a margin doesn't fit in 64 bits of millionths on a day of the month, just that subsidiary is held back, for a figure that's too large. That goes for either rate, since the mail gives both.
+- The rates file has just its four columns, and is otherwise read like the sweep file. A row that can't be read, has `pool` in a pool row's rate, names an unknown subsidiary or repeats a date for the same one or for the pool stops the run, whatever its date, and even with `--only`. So does having no pool row in force on the month's first day, even if every subsidiary has fixed rates.
+- If a subsidiary's pair of rates changes within the month, its mail gives each stretch of days with the same pair, in date order, under its dates. That goes for a rate that its balance never used, too.
 - No record is kept between runs, so a second run mails afresh.
 - A sweep dated outside the month holds back that subsidiary's statement, and so does a worked-out figure that doesn't fit in 64 bits of cents.
 - A row that can't be read, a subsidiary that's listed twice or a sweep for an unknown one stops the run before anything is mailed, even with `--only`.
