@@ -2,6 +2,7 @@
 import smtp
 import time { Date, YearMonth }
 import ./interest { Money, Terms }
+import ./rates { Change, Formula, the_pool }
 import ./statement { Loan, Sweep }
 
 pub const february = YearMonth { year: 2027, month: 2 }
@@ -11,8 +12,23 @@ pub const usual_terms = Terms { lending: 3.6, borrowing: 7.2, days_in_year: 360 
 
 pub fn address(text: Str) -> smtp.Address { smtp.Address.parse(text) else panic("bad address") }
 
-pub fn sweep(date: Str, amount: Money) -> Sweep {
-  Sweep { date: Date.read(date) else panic("bad date"), amount }
+pub fn date_of(text: Str) -> Date { Date.read(text) else panic("bad date") }
+
+pub fn sweep(date: Str, amount: Money) -> Sweep { Sweep { date: date_of(date), amount } }
+
+pub fn change(subsidiary: Str, from: Str, lending: Formula, borrowing: Formula) -> Change {
+  Change { subsidiary, from: date_of(from), lending, borrowing }
+}
+
+// The pool's rates are cut in mid-month. FR01 borrows at a margin, and IT01 has two fixed weeks.
+pub fn group_changes() -> List<Change> {
+  [
+    change(the_pool, "2026-11-01", :fixed(3.6), :fixed(7.2)),
+    change(the_pool, "2027-02-15", :fixed(1.8), :fixed(5.4)),
+    change("FR01", "2027-01-01", :pool_plus(0), :pool_plus(1.8)),
+    change("IT01", "2027-02-08", :fixed(2), :fixed(9)),
+    change("IT01", "2027-02-22", :pool_plus(0), :pool_plus(0)),
+  ]
 }
 
 // It's owed 10,000 for 9 days, owes 5,000 for 10, and is then level, so it pays 1.00 in all.
