@@ -1,7 +1,7 @@
 // The mail that a finance contact gets: the month's totals, with the daily detail attached.
 import csv
 import smtp
-import ./interest { Money, Terms }
+import ./interest { Money }
 import ./statement { Day, Statement }
 
 pub type Currency = Text
@@ -73,7 +73,6 @@ spec fn joined(lines: [Text]) -> [u8] { lines.flat_map(line => line.bytes + "\n"
 
 spec fn are_lines_for(lines: [Text], statement: Statement, currency: Str) -> Bool {
   opaque
-  terms = statement.terms
   owed = statement.closing.text().with_commas().trim_prefix("-")
   lines.has("{statement.loan.name} ({statement.loan.id})")
     and lines.has("{statement.month.first_day()} to {statement.month.last_day()}")
@@ -88,11 +87,30 @@ spec fn are_lines_for(lines: [Text], statement: Statement, currency: Str) -> Boo
       lines.has("At month end, you owe the pool {currency} {owed}.")
     })
     and (if statement.closing == 0 { lines.has("At month end, nothing is owed either way.") })
-    and lines.has("Lending rate, while you are owed: {terms.lending}% a year")
-    and lines.has("Borrowing rate, while you owe: {terms.borrowing}% a year")
+    and lines.size >= 17
+    and are_rate_lines_for(lines[14..lines.size - 3], statement.days)
     and lines.has(
-      "Day count: actual/{terms.days_in_year}, with each day rounded half-even to the cent"
+      "Day count: actual/{statement.days_in_year}, with each day rounded half-even to the cent"
     )
+}
+
+// Whether the lines give each stretch of days with the same rates, in order, and nothing else.
+spec fn are_rate_lines_for(lines: [Text], days: [Day]) -> Bool {
+  opaque
+  stretches = days.chunks_by(day => day.terms)
+  if stretches.size == 1 {
+    return lines.size == 2 and every day in days { are_rates_of(lines[0], lines[1], day) }
+  }
+
+  lines.size == 3 * stretches.size and every at, stretch in stretches {
+    lines[3 * at] == "From {stretch[0].date} to {stretch[stretch.size - 1].date}"
+      and every day in stretch { are_rates_of(lines[3 * at + 1], lines[3 * at + 2], day) }
+  }
+}
+
+spec fn are_rates_of(first: Str, second: Str, day: Day) -> Bool {
+  first == "Lending rate, while you are owed: {day.terms.lending}% a year"
+    and second == "Borrowing rate, while you owe: {day.terms.borrowing}% a year"
 }
 
 spec fn has_total(lines: [Text], label: Str, currency: Str, amount: Money) -> Bool {
@@ -123,9 +141,8 @@ fn body_lines(statement: Statement, currency: Str) -> List<Text> {
   accrued = for_reading(statement.interest)
   closing = for_reading(statement.closing)
   width = max(max(opening.size, net_sweeps.size), max(accrued.size, closing.size))
-  terms = statement.terms
 
-  [
+  var lines: List<Text> = [
     "Intercompany loan statement",
     "{statement.loan.name} ({statement.loan.id})",
     "{statement.month.first_day()} to {statement.month.last_day()}",
@@ -140,12 +157,29 @@ fn body_lines(statement: Statement, currency: Str) -> List<Text> {
     "A positive balance is owed to you, and a positive sweep went from you into the pool.",
     "Interest accrues on each day's balance after its sweeps, and is added at month end.",
     "",
-    "Lending rate, while you are owed: {terms.lending}% a year",
-    "Borrowing rate, while you owe: {terms.borrowing}% a year",
-    "Day count: actual/{terms.days_in_year}, with each day rounded half-even to the cent",
+  ]
+  lines.append(rate_lines(statement.days))
+  lines.append([
+    "Day count: actual/{statement.days_in_year}, with each day rounded half-even to the cent",
     "",
     "The attached sheet has the daily detail.",
-  ]
+  ])
+  lines
+}
+
+fn rate_lines(days: [Day]) -> List<Text> {
+  claim are_rate_lines_for(result, days)
+
+  stretches = days.chunks_by(day => day.terms)
+  var lines = List<Text>()
+  for stretch in stretches {
+    (first, last) = (stretch[0], stretch[stretch.size - 1])
+    if stretches.size > 1 { lines.push("From {first.date} to {last.date}") }
+    lines.push("Lending rate, while you are owed: {first.terms.lending}% a year")
+    lines.push("Borrowing rate, while you owe: {first.terms.borrowing}% a year")
+  }
+
+  lines
 }
 
 fn position(closing: Money, currency: Str) -> Text {
@@ -180,18 +214,18 @@ spec fn are_rows_for(rows: [List<Text>], statement: Statement, currency: Str) ->
       "Interest ({currency})",
     ]
     and rows[1] == ["Opening", "", "{statement.loan.opening}", "", ""]
-    and (every at, day in days { is_row_for(rows[2 + at], day, statement.terms) })
+    and (every at, day in days { is_row_for(rows[2 + at], day) })
     and rows[days.size + 2] == ["Total", "{statement.net_sweeps}", "", "", "{statement.interest}"]
     and rows[days.size + 3] == ["Closing", "", "{statement.closing}", "", ""]
 }
 
-spec fn is_row_for(row: [Text], day: Day, terms: Terms) -> Bool {
+spec fn is_row_for(row: [Text], day: Day) -> Bool {
   row.size == 5
     and row[0] == "{day.date}"
     and row[1] == "{day.swept}"
     and row[2] == "{day.balance}"
-    and (if day.balance > 0 { row[3] == "{terms.lending}" })
-    and (if day.balance < 0 { row[3] == "{terms.borrowing}" })
+    and (if day.balance > 0 { row[3] == "{day.terms.lending}" })
+    and (if day.balance < 0 { row[3] == "{day.terms.borrowing}" })
     and (if day.balance == 0 { row[3] == "" })
     and row[4] == "{day.interest}"
 }
@@ -228,7 +262,7 @@ fn sheet_rows(statement: Statement, currency: Str) -> List<List<Text>> {
     ["Opening", "", "{statement.loan.opening}", "", ""],
   ]
   for day in statement.days {
-    rate = if statement.terms.rate_for(day.balance) is some(percent) { "{percent}" } else { "" }
+    rate = if day.terms.rate_for(day.balance) is some(percent) { "{percent}" } else { "" }
     rows.push(["{day.date}", "{day.swept}", "{day.balance}", rate, "{day.interest}"])
   }
 

@@ -1,9 +1,13 @@
-import ./samples { address, alpha, february, sweep, usual_terms }
+import ./interest { Terms }
+import ./rates { Schedule, the_pool }
+import ./samples {
+  address, alpha, change, february, flat, group_changes, sweep, usual_rates, usual_terms,
+}
 import ./statement { Loan }
 
-fn letter_for(loan: Loan, terms: Terms = usual_terms) -> smtp.Mail {
+fn letter_for(loan: Loan, schedule: Schedule = usual_rates()) -> smtp.Mail {
   letterhead = Letterhead { sender: address("treasury@group.example"), currency: "EUR" }
-  compose(statement.reconcile(loan, february, terms), letterhead)
+  compose(statement.reconcile(loan, february, schedule), letterhead)
 }
 
 fn sheet_lines(mail: smtp.Mail) -> List<Text> {
@@ -58,7 +62,7 @@ test "the sheet has a row for each day, between the opening and the closing bala
 test "a 365-day year shows in the mail's terms and totals, and on each day of its sheet" {
   // It's owed 1,000,000 for 9 days, at 98.63 a day, and owes that for 19, at 197.26 a day.
   loan = Loan { ..alpha(), opening: 1_000_000, sweeps: [sweep("2027-02-10", -2_000_000)] }
-  mail = letter_for(loan, Terms { ..usual_terms, days_in_year: 365 })
+  mail = letter_for(loan, flat(Terms { ..usual_terms, days_in_year: 365 }))
   expect mail.text.contains("""
     Opening balance   EUR   1,000,000.00
     Net sweeps        EUR  -2,000,000.00
@@ -73,6 +77,59 @@ test "a 365-day year shows in the mail's terms and totals, and on each day of it
   expect lines[10] == "2027-02-09,0.00,1000000.00,3.6000,98.63"
   expect lines[11] == "2027-02-10,-2000000.00,-1000000.00,7.2000,-197.26"
   expect lines[30..] == ["Total,-2000000.00,,,-2860.27", "Closing,,-1002860.27,,"]
+}
+
+test "rates that change are given for each stretch of days, and on each day of the sheet" {
+  loan = Loan { ..alpha(), id: "FR01", opening: -20_000, sweeps: [] }
+  mail = letter_for(loan, Schedule(group_changes(), 360))
+  expect mail.text.ends_with("""
+    and is added at month end.
+
+    From 2027-02-01 to 2027-02-14
+    Lending rate, while you are owed: 3.6000% a year
+    Borrowing rate, while you owe: 9.0000% a year
+    From 2027-02-15 to 2027-02-28
+    Lending rate, while you are owed: 1.8000% a year
+    Borrowing rate, while you owe: 7.2000% a year
+    Day count: actual/360, with each day rounded half-even to the cent
+
+    The attached sheet has the daily detail.
+
+    """)
+  expect sheet_lines(mail)[15..17]
+    == ["2027-02-14,0.00,-20000.00,9.0000,-5.00", "2027-02-15,0.00,-20000.00,7.2000,-4.00"]
+}
+
+test "rows that leave a subsidiary's rates as they were don't show in its mail" {
+  changes = group_changes() + [
+    change("DE01", "2027-02-10", :fixed(3.6), :pool_plus(0)),
+    change("DE01", "2027-02-15", :pool_plus(1.8), :fixed(7.2)),
+    change("DE01", "2027-03-01", :fixed(9), :fixed(9)),
+  ]
+  (mail, usual) = (letter_for(alpha(), Schedule(changes, 360)), letter_for(alpha()))
+  expect mail.text == usual.text and sheet_lines(mail) == sheet_lines(usual)
+}
+
+test "a stretch may be one day, differ in a rate that isn't used, or repeat an earlier one" {
+  changes = [
+    change(the_pool, "2027-02-01", :fixed(1), :fixed(2)),
+    change(the_pool, "2027-02-02", :fixed(1), :fixed(-3)),
+    change(the_pool, "2027-02-15", :fixed(1), :fixed(-3)),
+    change(the_pool, "2027-02-28", :fixed(1), :fixed(2)),
+  ]
+  mail = letter_for(Loan { ..alpha(), sweeps: [] }, Schedule(changes, 360))
+  expect mail.text.contains("""
+    From 2027-02-01 to 2027-02-01
+    Lending rate, while you are owed: 1.0000% a year
+    Borrowing rate, while you owe: 2.0000% a year
+    From 2027-02-02 to 2027-02-27
+    Lending rate, while you are owed: 1.0000% a year
+    Borrowing rate, while you owe: -3.0000% a year
+    From 2027-02-28 to 2027-02-28
+    Lending rate, while you are owed: 1.0000% a year
+    Borrowing rate, while you owe: 2.0000% a year
+    Day count:
+    """)
 }
 
 test "a slash in an id doesn't make the attachment's name a path" {

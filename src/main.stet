@@ -3,12 +3,14 @@ import cli
 import io
 import settings
 import system
+import time { Date }
 import ./inputs { Loans, Mistake }
 import ./letter { Letterhead }
 import ./listing { Entry }
 import ./options { Options }
+import ./rates { Schedule, has_pool_rates, terms_in_force }
 import ./relay { Delivery, Login, Relay }
-import ./statement { Statement, is_true_reason, reconciles }
+import ./statement { Statement, follows, is_true_reason, reconciles }
 
 const exit_held: u8 = 1
 const exit_bad_input: u8 = 2
@@ -65,31 +67,37 @@ fn list_entry(entry: Entry) {
   list(entry.line())
 }
 
-spec fn is_as_asked(statement: Statement, options: Options) -> Bool {
-  statement.month == options.month
-    and statement.terms.lending == options.lending_rate.percent
-    and statement.terms.borrowing == options.borrowing_rate.percent
-    and statement.terms.days_in_year == options.day_count
+spec fn is_as_asked(statement: Statement, options: Options, schedule: Schedule) -> Bool {
+  statement.month == options.month and follows(statement, schedule)
 }
 
 fn run(options: Options) -> u8 {
   // The loans in the analyst's files, or those that --only names, are issued once.
   claim issue_all.calls.size <= 1
   claim if succeeds { last issue_all returned result }
-  claim before issue_all(loans, given, _) {
+  claim before issue_all(loans, _, given, _) {
     identical(given, options)
       and last read_loans(named) returned in_files
       and identical(named, options)
       and are_selected(loans, in_files, options.only)
   }
 
+  // The rates and the day count are the ones that the analyst gave.
+  claim before issue_all(_, schedule, _, _) {
+    last read_schedule(named) returned given
+      and identical(named, options)
+      and identical(given, schedule)
+  }
+
   // The relay is the one that the analyst named, with the security that they chose.
-  claim before issue_all(_, _, used) {
+  claim before issue_all(_, _, _, used) {
     identical(used.peer, options.relay) and used.security == options.security
   }
 
   relay = Relay { peer: options.relay, security: options.security, login: read_login(options) }
-  issue_all(select(read_loans(options), options.only), options, relay)
+  loans = read_loans(options)
+  schedule = read_schedule(options)
+  issue_all(select(loans, options.only), schedule, options, relay)
 }
 
 spec fn is_listed(id: Str) -> Bool {
@@ -118,14 +126,14 @@ spec fn is_true_delivery(statement: Statement, delivery: Delivery) -> Bool {
 }
 
 // Reconciles, mails and lists each loan, and returns the exit code.
-fn issue_all(loans: Loans, options: Options, relay: Relay) -> u8 {
-  proved require inputs.are_by_id(loans)
+fn issue_all(loans: Loans, schedule: Schedule, options: Options, relay: Relay) -> u8 {
+  proved require inputs.are_by_id(loans) and has_pool_rates(schedule, options.month.first_day())
   claim if options.dry_run { mail_statement never called }
 
   // What's mailed is one of these loans, with the month and the terms that the analyst gave.
   claim before mail_statement(statement, letterhead, _) {
     loans.get(statement.loan.id) == statement.loan
-      and is_as_asked(statement, options)
+      and is_as_asked(statement, options, schedule)
       and letterhead.sender == options.from.address
       and letterhead.currency == options.currency
   }
@@ -152,12 +160,12 @@ fn issue_all(loans: Loans, options: Options, relay: Relay) -> u8 {
   claim before list_entry(entry) {
     match entry {
       :held(loan, hold) => loans.get(loan.id) == loan
-        and not reconciles(loan, options.month, options.terms())
-        and is_true_reason(hold, loan, options.month, options.terms())
+        and not reconciles(loan, options.month, schedule)
+        and is_true_reason(hold, loan, options.month, schedule)
         and not is_tried(loan.id)
       :ready(statement) => options.dry_run
         and loans.get(statement.loan.id) == statement.loan
-        and is_as_asked(statement, options)
+        and is_as_asked(statement, options, schedule)
       :delivered(statement, delivery) => is_true_delivery(statement, delivery)
     }
   }
@@ -166,7 +174,7 @@ fn issue_all(loans: Loans, options: Options, relay: Relay) -> u8 {
     result == if is_any_unmailed() { 3 } else if is_any_held() { 1 } else { 0 }
   }
 
-  statements = reconcile_all(loans, options)
+  statements = reconcile_all(loans, schedule, options)
   held = loans.size - statements.size
 
   if options.dry_run {
@@ -224,6 +232,22 @@ fn read_loans(options: Options) -> Loans {
   loans
 }
 
+fn read_schedule(options: Options) -> Schedule {
+  claim has_pool_rates(result, options.month.first_day())
+  claim result.days_in_year == options.day_count
+  claim every id: Text {
+    every date: Date {
+      if options.month.first_day() <= date {
+        terms_in_force(result, id, date) is some(terms)
+          and terms.lending == options.lending_rate.percent
+          and terms.borrowing == options.borrowing_rate.percent
+      }
+    }
+  }
+
+  Schedule.flat(options.terms(), options.month.first_day())
+}
+
 fn read_file<T: Owned>(file: cli.File, parse: fn(Str) -> T fails Mistake) -> T {
   text = io.read_text(file.path()) catch e { fail BadInput { message: "{e.unquoted()}" } }
   parse(text) catch e {
@@ -257,11 +281,11 @@ spec fn are_distinct(statements: [Statement]) -> Bool {
 }
 
 // Returns the statements that reconcile, and lists the others.
-fn reconcile_all(loans: Loans, options: Options) -> List<Statement> {
-  proved require inputs.are_by_id(loans)
+fn reconcile_all(loans: Loans, schedule: Schedule, options: Options) -> List<Statement> {
+  proved require inputs.are_by_id(loans) and has_pool_rates(schedule, options.month.first_day())
   claim if succeeds {
     every statement in result {
-      loans.get(statement.loan.id) == statement.loan and is_as_asked(statement, options)
+      loans.get(statement.loan.id) == statement.loan and is_as_asked(statement, options, schedule)
     }
   }
 
@@ -288,7 +312,7 @@ fn reconcile_all(loans: Loans, options: Options) -> List<Statement> {
     invariant every list_entry(entry) returned _ { not _rest.has(entry.id()) }
 
     spec done += 1
-    statements.push(statement.reconcile(loan, options.month, options.terms())) catch hold {
+    statements.push(statement.reconcile(loan, options.month, schedule)) catch hold {
       list_entry(:held(loan, hold))
     }
   }
