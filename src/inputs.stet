@@ -1,10 +1,11 @@
-// Reads the balances file and the sweep file. Any mistake refuses the whole file, since a row that
-// can't be read might belong on anyone's statement.
+// Reads the balances file, the sweep file and the rates file. Any mistake refuses the whole file,
+// since a row that can't be read might belong on anyone's statement.
 import csv
 import smtp
 import time { Date }
 import unicode
-import ./interest { Money }
+import ./interest { Money, Percent }
+import ./rates { Change, Formula, Rate, are_unambiguous, the_pool }
 import ./statement { Loan, Sweep }
 
 pub data Mistake { line: Int, message: Text }
@@ -14,6 +15,7 @@ pub type Loans = Map<Text, Loan>
 
 const balance_columns: List<Text> = ["subsidiary", "name", "contact", "opening"]
 const sweep_columns: List<Text> = ["subsidiary", "date", "amount"]
+const rate_columns: List<Text> = ["subsidiary", "from", "lending", "borrowing"]
 const stray_quote_message = "a cell has a line break, so a quote may be stray"
 
 // A file's rows below its header. csv.named_reader won't do, since it fails on an empty row of
@@ -62,6 +64,45 @@ spec fn Row.amount(self, column: [u8]) -> Money? {
 
 spec fn Row.sweep(self) -> Sweep? {
   Sweep { date: try time.parsed_date(@cell("date")), amount: try @amount("amount") }
+}
+
+spec fn Row.formula(self, column: [u8]) -> Formula? {
+  opaque
+  text = @cell(column)
+  if text.size < 4 or not text[..4].equals_no_case_ascii("pool") {
+    return :fixed(try percent_in(text))
+  }
+
+  if text.size == 4 { return :pool_plus(0) }
+  if text[4] == '+' or text[4] == '-' { :pool_plus(try percent_in(text[4..])) } else { none }
+}
+
+spec fn percent_in(text: [u8]) -> Percent? {
+  if text.last() != '%' { return none }
+  number = text[..text.size - 1]
+  if number.size <= 1 << 48 and is_utf8(number) { Percent.read(number) } else { none }
+}
+
+spec fn is_change_for(change: Change, row: Row) -> Bool {
+  opaque
+  id = row.cell("subsidiary")
+  (if is_blank(id) { change.subsidiary == the_pool } else { change.subsidiary == id })
+    and time.parsed_date(row.cell("from")) == change.from
+    and row.formula("lending") == change.lending
+    and row.formula("borrowing") == change.borrowing
+}
+
+// Whether each row of the rates file is one of these changes, and there are no others.
+pub spec fn are_changes_in(changes: [Change], file: [u8]) -> Bool {
+  opaque
+  rows = rows_in(file)
+  changes.size == rows.size
+    and (every row in rows {
+      any change in changes { is_change_for(change, row) }
+    })
+    and (every change in changes {
+      any row in rows { is_change_for(change, row) }
+    })
 }
 
 // Whether the loan has what its row of the balances file says. Its sweeps are left open.
@@ -157,10 +198,7 @@ pub fn read_balances(text: Str) -> Loans {
   var rows = open(text, balance_columns, optional: ["closing"], allows_line_breaks: true)
 
   // If it were ignored, a misspelled "closing" would turn off the comparison with the books.
-  if rows.names.first_where(name => name != "closing" and not balance_columns.has(name))
-      is some(unknown) {
-    fail mistake(rows, "unknown column \"{unknown}\"")
-  }
+  refuse_other_columns(rows, balance_columns + ["closing"])
 
   var loans = Loans(), seen = Set<Text>()
   spec var done: List<Row> = []
@@ -236,13 +274,73 @@ pub fn add_sweeps(edit loans: Loans, text: Str, currency: Str) {
     spec done = done + [current(rows)]
     edit loan = loans.get(cell(rows, "subsidiary"))
       else fail bad_cell(rows, "subsidiary", "in the balances file")
-    date =
-      Date.read(cell(rows, "date")) else fail bad_cell(rows, "date", "a date such as 2027-01-31")
+    swept_on = date(rows, "date")
     if has_value(rows, "currency") and not cell(rows, "currency").equals_no_case_ascii(currency) {
       fail bad_cell(rows, "currency", "the run's currency, {currency}")
     }
 
-    loan.sweeps.push(Sweep { date, amount: amount(rows, "amount") })
+    loan.sweeps.push(Sweep { date: swept_on, amount: amount(rows, "amount") })
+  }
+}
+
+pub fn read_rates(text: Str, loans: Loans) -> List<Change> {
+  claim if succeeds { are_changes_in(result, text) and are_rows_lines(text) }
+  claim if succeeds { are_unambiguous(result) }
+  claim if succeeds {
+    every change in result {
+      change.subsidiary == the_pool or loans.has(change.subsidiary)
+    }
+  }
+
+  var rows = open(text, rate_columns, optional: [], allows_line_breaks: false)
+  refuse_other_columns(rows, rate_columns)
+
+  var changes = List<Change>(), seen = Set<(Text, Date)>()
+  spec var done: List<Row> = []
+  while next_row(edit rows) {
+    invariant is_open(rows.reader) and rows_in(text) == done + ahead(rows)
+    invariant not rows.allows_line_breaks
+    invariant are_rows_lines(text) == is_unbroken(rows.reader.remaining())
+    invariant changes.size == done.size
+      and every at, change in changes { is_change_for(change, done[at]) }
+    invariant every change in changes { seen.has((change.subsidiary, change.from)) }
+    invariant are_unambiguous(changes)
+
+    spec done = done + [current(rows)]
+    change = read_change(rows, loans)
+    if not seen.add((change.subsidiary, change.from)) {
+      owner = if change.subsidiary == the_pool {
+        "the pool"
+      } else {
+        "subsidiary \"{change.subsidiary}\""
+      }
+
+      fail mistake(rows, "{owner} has two rows from {change.from}")
+    }
+
+    changes.push(change)
+  }
+
+  changes
+}
+
+fn read_change(rows: Rows, loans: Loans) -> Change {
+  claim if succeeds { is_change_for(result, current(rows)) }
+  claim if succeeds {
+    result.subsidiary == the_pool or loans.has(result.subsidiary)
+  }
+
+  subsidiary = if has_value(rows, "subsidiary") { cell(rows, "subsidiary") } else { the_pool }
+  is_pool = subsidiary == the_pool
+  if not is_pool and not loans.has(subsidiary) {
+    fail bad_cell(rows, "subsidiary", "in the balances file")
+  }
+
+  Change {
+    subsidiary,
+    from: date(rows, "from"),
+    lending: formula(rows, "lending", is_pool),
+    borrowing: formula(rows, "borrowing", is_pool),
   }
 }
 
@@ -287,6 +385,12 @@ fn open(text: Str, required: [Text], optional: [Text], allows_line_breaks: Bool)
   }
 
   rows
+}
+
+fn refuse_other_columns(rows: Rows, known: [Text]) {
+  if rows.names.first_where(name => not known.has(name)) is some(unknown) {
+    fail mistake(rows, "unknown column \"{unknown}\"")
+  }
 }
 
 fn next_row(edit rows: Rows) -> Bool {
@@ -400,6 +504,32 @@ fn as_read(text: Str) -> Text {
   }
 
   unicode.name_key(unicode.words(visible).join(" "))
+}
+
+fn date(rows: Rows, column: Str) -> Date {
+  Date.read(cell(rows, column)) else fail bad_cell(rows, column, "a date such as 2027-01-31")
+}
+
+fn formula(rows: Rows, column: Str, is_pool: Bool) -> Formula {
+  claim if succeeds { current(rows).formula(column) == result }
+  claim if succeeds and is_pool { result is :fixed(_) }
+
+  found = read_formula(cell(rows, column))
+  if is_pool and found is not some(:fixed(_)) {
+    fail bad_cell(rows, column, "a fixed rate such as 3.25%, as the pool's has to be")
+  }
+
+  found else fail bad_cell(rows, column, "a rate such as 3.25%, pool or pool+0.5%")
+}
+
+fn read_formula(text: Str) -> Formula? {
+  word = text.first_bytes(4)
+  if not word.equals_no_case_ascii("pool") { return :fixed((try Rate.read(text)).percent) }
+
+  // The + or - is read as the margin's sign, so it can't have another.
+  margin = text[word.size..]
+  if margin.is_empty() { return :pool_plus(0) }
+  if margin[0] is '+' | '-' { :pool_plus((try Rate.read(margin)).percent) } else { none }
 }
 
 fn amount(rows: Rows, column: Str) -> Money {

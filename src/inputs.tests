@@ -1,4 +1,4 @@
-import ./samples { alpha, sweep }
+import ./samples { alpha, change, sweep }
 
 const header = "subsidiary,name,contact,opening,closing\n"
 const alpha_row = "DE01,Alpha GmbH,ann@alpha.example,10000,\n"
@@ -344,4 +344,90 @@ test "damaged files are read or refused, without a panic" (position: u16, new_by
   text = both.utf8_lossy()
   (balances, sweeps) = text.cut('|')
   _ = refusal(balances, sweeps else "")
+}
+
+const rates_header = "subsidiary,from,lending,borrowing\n"
+
+fn alphas_rates(text: Str) -> List<Change> {
+  read_rates(text, read_balances("{header}{alpha_row}"))
+}
+
+fn rates_refusal(text: Str) -> Text {
+  _ = alphas_rates(text) catch e { return "{e.line}: {e.message}" }
+  "accepted"
+}
+
+test "reads the rates as a spreadsheet saves them, with the columns in any order" {
+  text = "\u{feff},,\r\n Borrowing ,FROM,lending,subsidiary\r\n7.2%,2027-02-01,-3.6%, \r\n\r\n"
+    + " Pool-0.5% ,\"2027-02-01\",1%, DE01 \r\n, ,,\r\n"
+  expect alphas_rates(text) == [
+    change(the_pool, "2027-02-01", :fixed(-3.6), :fixed(7.2)),
+    change("DE01", "2027-02-01", :fixed(1), :pool_plus(-0.5)),
+  ]
+}
+
+test read_formula {
+  "3.25%"         => :fixed(3.25)
+  "-0.5%"         => :fixed(-0.5)
+  "pool"          => :pool_plus(0)
+  "POOL+0.0001%"  => :pool_plus(0.0001)
+  "Pool-1.8%"     => :pool_plus(-1.8)
+  ""              => none
+  "3.25"          => none
+  "pool%"         => none
+  "pool1%"        => none
+  "pool+"         => none
+  "pool+1"        => none
+  "pool+-1%"      => none
+  "pool--1%"      => none
+  "pool++1%"      => none
+  "pool +1%"      => none
+  "pool+ 1%"      => none
+  "pool+0.00001%" => none
+  "pool+pool"     => none
+  "1%+pool"       => none
+  "pooł"          => none
+}
+
+test "a mistake in the rates names its line, whatever the row's date" {
+  from = each("1999-01-01", "2027-02-10", "2099-01-01")
+  own = "isn't a rate such as 3.25%, pool or pool+0.5%"
+  fixed = "isn't a fixed rate such as 3.25%, as the pool's has to be"
+  (row, expected) = each<(Text, Text)>(
+    (",,1%,2%", "from \"\" isn't a date such as 2027-01-31"),
+    ("DE01,2027-02-29,1%,2%", "from \"2027-02-29\" isn't a date such as 2027-01-31"),
+    ("DE01,{from},,2%", "lending \"\" {own}"),
+    ("DE01,{from},1%,2", "borrowing \"2\" {own}"),
+    (",{from},1%,", "borrowing \"\" {fixed}"),
+    (",{from},pool,2%", "lending \"pool\" {fixed}"),
+    (",{from},1%,POOL+1%", "borrowing \"POOL+1%\" {fixed}"),
+    ("de01,{from},1%,2%", "subsidiary \"de01\" isn't in the balances file"),
+    ("pool,{from},1%,2%", "subsidiary \"pool\" isn't in the balances file"),
+    (",{from},1%,2%,", "a row has a different number of cells than the header"),
+    ("\"\n\",{from},1%,2%", "a cell has a line break, so a quote may be stray"),
+  )
+  expect rates_refusal("{rates_header},2027-01-01,1%,2%\n\n{row}\n") == "4: {expected}"
+}
+
+test "a second row for one date is refused, even if it agrees" {
+  rows = "{rates_header},2026-05-01,1%,2%\nDE01,2026-05-01,1%,2%\n,2026-06-01,1%,2%\n"
+  expect rates_refusal(rows) == "accepted"
+  expect rates_refusal("{rows} ,2026-05-01,1%,2%") == "5: the pool has two rows from 2026-05-01"
+  expect rates_refusal("{rows}DE01,2026-05-01,pool,3%")
+    == "5: subsidiary \"DE01\" has two rows from 2026-05-01"
+}
+
+test "the rates file has just its four columns" {
+  expect rates_refusal("") == "1: there is no column \"subsidiary\""
+  expect rates_refusal("subsidiary,from,lending") == "1: there is no column \"borrowing\""
+  expect rates_refusal("{rates_header.trim()},until") == "1: unknown column \"until\""
+  expect rates_refusal("{rates_header.trim()},From") == "1: there is more than one column \"from\""
+}
+
+test "a damaged rates file is read or refused, without a panic" (position: u16, new_byte: u8?) {
+  var file = copy "{rates_header},2027-02-01,1%,-2%\nDE01,2027-02-01,pool,pool+1.5%\n".bytes
+  index = Int(position) % file.size
+  if new_byte is some(byte) { file[index] = byte } else { file.truncate(index) }
+
+  _ = rates_refusal(file.utf8_lossy())
 }

@@ -5,6 +5,7 @@ import smtp
 import time { YearMonth }
 import ./interest { DaysInYear, Percent, Terms }
 import ./letter { Currency, Letterhead }
+import ./rates { Rate }
 import ./relay { Security }
 
 // Mails each subsidiary its intercompany loan statement for one month, and lists those held back.
@@ -55,19 +56,4 @@ pub Sender is FromText {
   misfit = "must be an email address"
 
   fn read(text: Str) -> Sender? { Sender { address: try smtp.Address.parse(text) } }
-}
-
-// The % sign is required, since 0.05 could mean either 5% or 0.05%.
-pub data Rate { percent: Percent }
-
-pub Rate is Shown {
-  fn text(self) -> Text { "{@percent}%" }
-}
-
-pub Rate is FromText {
-  misfit = "must be a percentage with up to four decimals, such as 3.25%"
-
-  fn read(text: Str) -> Rate? {
-    Rate { percent: try Percent.read(try text.strip_suffix("%")) }
-  }
 }

@@ -131,3 +131,18 @@ fn Formula.given(self, pool: Formula) -> Percent? {
     :pool_plus(margin) => base.checked_add(margin)
   }
 }
+
+// The % sign is required, since 0.05 could mean either 5% or 0.05%.
+pub data Rate { percent: Percent }
+
+pub Rate is Shown {
+  fn text(self) -> Text { "{@percent}%" }
+}
+
+pub Rate is FromText {
+  misfit = "must be a percentage with up to four decimals, such as 3.25%"
+
+  fn read(text: Str) -> Rate? {
+    Rate { percent: try Percent.read(try text.strip_suffix("%")) }
+  }
+}
