@@ -84,7 +84,7 @@ fn run(options: Options) -> u8 {
 
   // The rates and the day count are the ones that the analyst gave.
   claim before issue_all(_, schedule, _, _) {
-    last read_schedule(named) returned given
+    last read_schedule(named, _) returned given
       and identical(named, options)
       and identical(given, schedule)
   }
@@ -96,7 +96,7 @@ fn run(options: Options) -> u8 {
 
   relay = Relay { peer: options.relay, security: options.security, login: read_login(options) }
   loans = read_loans(options)
-  schedule = read_schedule(options)
+  schedule = read_schedule(options, loans)
   issue_all(select(loans, options.only), schedule, options, relay)
 }
 
@@ -232,20 +232,45 @@ fn read_loans(options: Options) -> Loans {
   loans
 }
 
-fn read_schedule(options: Options) -> Schedule {
-  claim has_pool_rates(result, options.month.first_day())
-  claim result.days_in_year == options.day_count
-  claim every id: Text {
-    every date: Date {
-      if options.month.first_day() <= date {
-        terms_in_force(result, id, date) is some(terms)
-          and terms.lending == options.lending_rate.percent
-          and terms.borrowing == options.borrowing_rate.percent
-      }
+fn read_schedule(options: Options, loans: Loans) -> Schedule {
+  claim if succeeds { has_pool_rates(result, options.month.first_day()) }
+  claim if succeeds { result.days_in_year == options.day_count }
+  claim if succeeds and options.rates is some(file) {
+    any io.read_text(path, _) returned text {
+      path == file.path()
+        and inputs.are_changes_in(result.changes, text)
+        and inputs.are_rows_lines(text)
     }
   }
 
-  Schedule.flat(options.terms(), options.month.first_day())
+  claim if options.rates is none { succeeds and has_given_rates(result, options) }
+
+  first_day = options.month.first_day()
+  file = options.rates
+    else return Schedule.flat(options.terms() else panic("both rates are given"), first_day)
+
+  schedule = Schedule(read_file(file, text => inputs.read_rates(text, loans)), options.day_count)
+  if not schedule.covers(first_day) {
+    fail BadInput {
+      message: "{file.text()}: no pool row is in force on {first_day}, the month's first day",
+    }
+  }
+
+  schedule
+}
+
+// Whether everyone has the command line's two rates, from the month's first day on.
+spec fn has_given_rates(schedule: Schedule, options: Options) -> Bool {
+  opaque
+  every id: Text {
+    every date: Date {
+      if options.month.first_day() <= date {
+        terms_in_force(schedule, id, date) is some(terms)
+          and options.lending_rate?.percent == terms.lending
+          and options.borrowing_rate?.percent == terms.borrowing
+      }
+    }
+  }
 }
 
 fn read_file<T: Owned>(file: cli.File, parse: fn(Str) -> T fails Mistake) -> T {

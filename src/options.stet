@@ -13,8 +13,9 @@ pub data Options {
   month: YearMonth,  // the month, such as 2027-02
   balances: cli.File,  // CSV of subsidiary, name, contact, opening and optionally closing
   sweeps: cli.File,  // CSV of subsidiary, date, amount and optionally currency
-  lending_rate: Rate,  // yearly, on what a subsidiary is owed, such as 3.25%
-  borrowing_rate: Rate,  // yearly, on what a subsidiary owes
+  rates: cli.File?,  // CSV of subsidiary, from, lending and borrowing, in place of the next two
+  lending_rate: Rate?,  // yearly, on what a subsidiary is owed, such as 3.25%
+  borrowing_rate: Rate?,  // yearly, on what a subsidiary owes
   day_count: DaysInYear = 360,  // days in a year of interest, 360 or 365
   currency: Currency,  // the pool's currency, such as EUR
   from: Sender,  // the treasury's email address
@@ -23,6 +24,9 @@ pub data Options {
   only: List<Text>,  // just this subsidiary, and any others that --only names
   dry_run: Bool,  // list the statements, and mail nothing
 }
+  where (rates is none) == (lending_rate is not none)
+      and (rates is none) == (borrowing_rate is not none),
+    "give either --rates, or both --lending-rate and --borrowing-rate"
 
 pub Options is cli.Cli {
   month as "--month YYYY-MM",
@@ -34,10 +38,11 @@ pub Options is cli.Cli {
   only as "--only ID"
 }
 
-pub fn Options.terms(self) -> Terms {
+// Returns none if the rates are in a file.
+pub fn Options.terms(self) -> Terms? {
   Terms {
-    lending: @lending_rate.percent,
-    borrowing: @borrowing_rate.percent,
+    lending: (try @lending_rate).percent,
+    borrowing: (try @borrowing_rate).percent,
     days_in_year: @day_count,
   }
 }
