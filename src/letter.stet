@@ -73,6 +73,16 @@ spec fn joined(lines: [Text]) -> [u8] { lines.flat_map(line => line.bytes + "\n"
 
 spec fn are_lines_for(lines: [Text], statement: Statement, currency: Str) -> Bool {
   opaque
+  (above, below) = (14, 3)  // The rates have all the lines between these.
+  lines.size >= above + below
+    and are_totals_for(lines[..above], statement, currency)
+    and are_rate_lines_for(lines[above..lines.size - below], statement.days)
+    and lines[lines.size - below]
+      == "Day count: actual/{statement.days_in_year}, with each day rounded half-even to the cent"
+}
+
+spec fn are_totals_for(lines: [Text], statement: Statement, currency: Str) -> Bool {
+  opaque
   owed = statement.closing.text().with_commas().trim_prefix("-")
   lines.has("{statement.loan.name} ({statement.loan.id})")
     and lines.has("{statement.month.first_day()} to {statement.month.last_day()}")
@@ -87,11 +97,6 @@ spec fn are_lines_for(lines: [Text], statement: Statement, currency: Str) -> Boo
       lines.has("At month end, you owe the pool {currency} {owed}.")
     })
     and (if statement.closing == 0 { lines.has("At month end, nothing is owed either way.") })
-    and lines.size >= 17
-    and are_rate_lines_for(lines[14..lines.size - 3], statement.days)
-    and lines.has(
-      "Day count: actual/{statement.days_in_year}, with each day rounded half-even to the cent"
-    )
 }
 
 // Whether the lines give each stretch of days with the same rates, in order, and nothing else.
@@ -103,12 +108,19 @@ spec fn are_rate_lines_for(lines: [Text], days: [Day]) -> Bool {
   }
 
   lines.size == 3 * stretches.size and every at, stretch in stretches {
-    lines[3 * at] == "From {stretch[0].date} to {stretch[stretch.size - 1].date}"
-      and every day in stretch { are_rates_of(lines[3 * at + 1], lines[3 * at + 2], day) }
+    are_dated_rates(lines[3 * at], lines[3 * at + 1], lines[3 * at + 2], stretch)
   }
 }
 
+spec fn are_dated_rates(dates: Str, first: Str, second: Str, stretch: [Day]) -> Bool {
+  opaque
+  not stretch.is_empty()
+    and dates == "From {stretch[0].date} to {stretch[stretch.size - 1].date}"
+    and every day in stretch { are_rates_of(first, second, day) }
+}
+
 spec fn are_rates_of(first: Str, second: Str, day: Day) -> Bool {
+  opaque
   first == "Lending rate, while you are owed: {day.terms.lending}% a year"
     and second == "Borrowing rate, while you owe: {day.terms.borrowing}% a year"
 }
@@ -136,13 +148,23 @@ fn body(statement: Statement, currency: Str) -> Text {
 fn body_lines(statement: Statement, currency: Str) -> List<Text> {
   claim are_lines_for(result, statement, currency)
 
+  total_lines(statement, currency) + rate_lines(statement.days) + [
+    "Day count: actual/{statement.days_in_year}, with each day rounded half-even to the cent",
+    "",
+    "The attached sheet has the daily detail.",
+  ]
+}
+
+fn total_lines(statement: Statement, currency: Str) -> List<Text> {
+  claim are_totals_for(result, statement, currency) and result.size == 14
+
   opening = for_reading(statement.loan.opening)
   net_sweeps = for_reading(statement.net_sweeps)
   accrued = for_reading(statement.interest)
   closing = for_reading(statement.closing)
   width = max(max(opening.size, net_sweeps.size), max(accrued.size, closing.size))
 
-  var lines: List<Text> = [
+  [
     "Intercompany loan statement",
     "{statement.loan.name} ({statement.loan.id})",
     "{statement.month.first_day()} to {statement.month.last_day()}",
@@ -158,28 +180,38 @@ fn body_lines(statement: Statement, currency: Str) -> List<Text> {
     "Interest accrues on each day's balance after its sweeps, and is added at month end.",
     "",
   ]
-  lines.append(rate_lines(statement.days))
-  lines.append([
-    "Day count: actual/{statement.days_in_year}, with each day rounded half-even to the cent",
-    "",
-    "The attached sheet has the daily detail.",
-  ])
-  lines
 }
 
 fn rate_lines(days: [Day]) -> List<Text> {
   claim are_rate_lines_for(result, days)
 
   stretches = days.chunks_by(day => day.terms)
+  if stretches.size == 1 { return [lending_line(days[0]), borrowing_line(days[0])] }
+
   var lines = List<Text>()
-  for stretch in stretches {
+  for at, stretch in stretches {
+    invariant lines.size == 3 * at
+    invariant every done in 0..at {
+      are_dated_rates(lines[3 * done], lines[3 * done + 1], lines[3 * done + 2], stretches[done])
+    }
+
     (first, last) = (stretch[0], stretch[stretch.size - 1])
-    if stretches.size > 1 { lines.push("From {first.date} to {last.date}") }
-    lines.push("Lending rate, while you are owed: {first.terms.lending}% a year")
-    lines.push("Borrowing rate, while you owe: {first.terms.borrowing}% a year")
+    prove every day in stretch { day.terms == first.terms }
+    lines.push("From {first.date} to {last.date}")
+    lines.push(lending_line(first))
+    lines.push(borrowing_line(first))
+    prove are_dated_rates(lines[3 * at], lines[3 * at + 1], lines[3 * at + 2], stretch)
   }
 
   lines
+}
+
+fn lending_line(day: Day) -> Text {
+  "Lending rate, while you are owed: {day.terms.lending}% a year"
+}
+
+fn borrowing_line(day: Day) -> Text {
+  "Borrowing rate, while you owe: {day.terms.borrowing}% a year"
 }
 
 fn position(closing: Money, currency: Str) -> Text {

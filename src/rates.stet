@@ -72,6 +72,16 @@ pub proof fn only_mine_and_the_pools_count(a: Schedule, b: Schedule, id: Text, d
   }
 
   claim terms_in_force(a, id, date) == terms_in_force(b, id, date)
+
+  same_in_force(a.changes, b.changes, id, date)
+  same_in_force(a.changes, b.changes, the_pool, date)
+}
+
+proof fn same_in_force(a: [Change], b: [Change], subsidiary: Text, date: Date) {
+  require are_unambiguous(a) and are_unambiguous(b)
+  require every change in a { change.subsidiary != subsidiary or b.has(change) }
+  require every change in b { change.subsidiary != subsidiary or a.has(change) }
+  claim in_force(a, subsidiary, date) == in_force(b, subsidiary, date)
 }
 
 pub fn Schedule.new(changes: [Change], days_in_year: DaysInYear) -> Schedule {
