@@ -299,12 +299,10 @@ pub fn read_rates(text: Str, loans: Loans) -> List<Change> {
   spec var done: List<Row> = []
   while next_row(edit rows) {
     invariant is_open(rows.reader) and rows_in(text) == done + ahead(rows)
-    invariant not rows.allows_line_breaks
     invariant are_rows_lines(text) == is_unbroken(rows.reader.remaining())
     invariant changes.size == done.size
       and every at, change in changes { is_change_for(change, done[at]) }
     invariant every change in changes { seen.has((change.subsidiary, change.from)) }
-    invariant are_unambiguous(changes)
 
     spec done = done + [current(rows)]
     change = read_change(rows, loans)
