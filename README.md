@@ -48,25 +48,55 @@ Without `--dry-run`, each statement that was ready is listed as `mailed`, `unsen
 | 2 | An option or a file has a mistake, and nothing was mailed. |
 | 3 | Some are unsent or unsure, or the run stopped because its list couldn't be written. |
 
+## Rates that change, or differ by subsidiary
+Give `--rates rates.csv` in place of both `--lending-rate` and `--borrowing-rate`. The file has just these four columns, and is otherwise read like the sweep file.
+
+    subsidiary,from,lending,borrowing
+    ,2026-11-01,3.6%,7.2%
+    ,2027-02-15,1.8%,5.4%
+    FR01,2027-01-01,pool,pool+1.8%
+    IT01,2027-02-08,2%,9%
+    IT01,2027-02-22,pool,pool
+
+- A row with a blank `subsidiary` gives the pool's rates, and one has to be in force on the month's first day. Any other row gives that subsidiary's own terms.
+- A row is in force from its `from` date, that day included, until the next row by date for the same subsidiary, or for the pool. Rows come in any order, and may be dated before or after the month.
+- A subsidiary has the pool's rates until its first row. **A later pool row doesn't end its own terms,** so end them with `pool,pool`, as IT01 does.
+- In a subsidiary's row, a rate is fixed, or `pool`, or `pool+` or `pool-` and a margin, with no spaces. `pool` is the pool's rate of the same column on that day. The result may be negative.
+- A row that can't be read, an unknown subsidiary, or a second row with the same subsidiary and date stops the run, whatever its date.
+
+The sheet gives each day's rate as it was used, margin included. If a subsidiary's pair of rates changes within the month, its mail gives each stretch of days. FR01 gets:
+
+    From 2027-02-01 to 2027-02-14
+    Lending rate, while you are owed: 3.6000% a year
+    Borrowing rate, while you owe: 9.0000% a year
+    From 2027-02-15 to 2027-02-28
+    Lending rate, while you are owed: 1.8000% a year
+    Borrowing rate, while you owe: 7.2000% a year
+
 ## What's proved
-These hold for every input, starting from the options as they were read and the text of the two files.
+These hold for every input, starting from the options as they were read and the text of the files.
 
 **The files,** if they're accepted:
 - Each row of the balances file becomes one loan, with that row's name, contact and figures.
 - Each row of the sweep file becomes one sweep, with its date and amount, on the loan that it names. Only empty rows are skipped.
-- No cell of the sweep file has a line break, in the header or in any other row.
+- No cell of the sweep file or the rates file has a line break, in the header or in any other row.
 - A sweep has at most one `currency` cell, which is blank or the run's currency.
+- Each row of the rates file becomes a change of rates, with that row's subsidiary, date and rates, and there are no others. No two rows disagree about one subsidiary, or the pool, on one date, and a pool row is in force on the month's first day.
+
+**The rates:**
+- Each day of a statement has the rates in force for that subsidiary on that day: those of its latest row that has begun, or else the pool's, with any margin added exactly to the pool's rate of that day. Without `--rates`, every day has the command line's two.
+- A subsidiary's rates on a day depend only on which rows it and the pool have, and not on their order or on anyone else's rows.
 
 **The statement:**
 - The closing balance is the opening balance plus net sweeps plus interest, to the cent, and equals the booked closing balance if there is one.
 - Net sweeps is the sum of all the subsidiary's sweeps, each of which falls on one of the statement's days. A day's balance is the opening balance plus the sweeps up to and including that day.
-- The interest is the sum over every day of the month. Each day's is the exact product of balance, rate and one day, rounded half-even, at the lending rate if the subsidiary is owed and the borrowing rate if it owes.
-- A loan is held back just when it has a sweep outside the month, a figure that doesn't fit in 64 bits of cents, or books that differ. The reason that's chosen is true of it.
+- The interest is the sum over every day of the month. Each day's is the exact product of balance, rate and one day, rounded half-even, at that day's lending rate if the subsidiary is owed and its borrowing rate if it owes.
+- A loan is held back just when it has a sweep outside the month, a figure that doesn't fit in 64 bits (of cents, or of millionths for a rate with its margin), or books that differ. The reason that's chosen is true of it.
 
 **The mail:**
 - The program uses the network only to mail such a statement, addressed to its contact alone, and never in a dry run.
 - That statement is for a loan in the files, with the month, the rates and the day count that the analyst gave.
-- The mail's text has its period, totals, rates and day count, each with its label, and says who owes whom. The sheet, read as CSV, has its figures and each day's rate, and no other rows.
+- The mail's text has its period, totals and day count, each with its label, and says who owes whom. Its rate lines give each stretch of days with the same pair of rates, in order, and nothing else, with the stretch's dates unless there's just one. The sheet, read as CSV, has its figures and each day's rate, and no other rows.
 - The attachment's name has none of `/ \ : * ? " < > |`.
 - Unless `--security plain` is given, TLS is up before the SMTP client gets the mail or the password.
 
@@ -79,10 +109,10 @@ These hold for every input, starting from the options as they were read and the 
 The proofs stop at Stet's libraries. They rely on those to read and write CSV, dates and numbers, to encode the mail, and to speak SMTP and TLS.
 
 ## What's only tested
-- Reading the command line and the login.
-- Which files are refused, and the messages. The proofs alone would let every file be refused. They'd also let 15.000 be read as fifteen, and two ids that look alike count as two subsidiaries.
+- Reading the command line, including which mixes of rate options are refused, and the login.
+- Which files are refused, and the messages. The proofs alone would let every file be refused. They'd also let 15.000 be read as fifteen, two ids that look alike count as two subsidiaries, and a row of rates come twice.
 - That a row with no line break in it is just one line of the file, which is up to the CSV library, and that stray quotes can't hide a row of the balances file.
 - That a working relay gets the mail: connecting, signing in, and passing the SMTP client's bytes to it. A script also breaks a real relay at each stage of a mail, and sets the list beside what the relay got.
 - Which failures make the relay unusable, so that the remaining statements aren't tried.
 - What a line of the list says after its first word, including that it doesn't quote the password, and the counts on the last line.
-- The mail's other wording, the rest of the attachment's name, and how the mail looks when it arrives. A script compares 980 mails and their sheets, from 600,000 sweeps and with both day counts, with a model in exact fractions.
+- The mail's other wording, including that it gives no other rate, the rest of the attachment's name, and how the mail looks when it arrives. A script compares 1,470 mails and their sheets, from 910,000 sweeps, with both day counts and with and without a rates file, with a model in exact fractions.
