@@ -1,7 +1,8 @@
 # Notes
 
 ## Open questions about the spec
-None.
+- Should one sweep file that's given twice be refused, or read once? Counting its rows twice would break rule 5. For now it stops the run, since the second name may have been meant for another bank's file.
+- Should a copy of a sweep file be noticed too? For now it counts as another bank's, since rows aren't compared. So only a booked closing balance would show that one bank's file was saved under two names.
 
 ## Rules that must always hold
 1. My closing balance is my opening balance plus my net sweeps plus my interest, to the cent.
@@ -14,10 +15,12 @@ None.
 8. If my loan reconciles, it isn't held back, and my mail has its figures, on the month and the rates that the analyst gave.
 9. In one run, I'm listed once and mailed at most once.
 10. A sweep whose `currency` cell names another currency never reaches anyone's statement.
-11. If the sweep file is accepted, each line below its header that isn't an empty row is exactly one sweep, on the loan that it names.
+11. If a sweep file is accepted, each line below its header that isn't an empty row is exactly one sweep, on the loan that it names.
 12. Each day of my statement uses the rates in force for me on that day, whatever the order of the rows.
 13. My mail and sheet show just the rates that were in force for me, against the right days.
 14. Another subsidiary's terms never change my statement.
+15. My statement has my sweeps from every bank, whatever order the files are given in.
+16. A mistake in any bank's file stops the run before anyone is mailed.
 
 ## Other rules
 - A statement reconciles against the booked closing balance, which is optional. A statement without one is mailed, and listed with "no booked figure".
@@ -28,17 +31,20 @@ None.
 - A row of the rates file is in force from its date until the next row by date for the same subsidiary, or for the pool if its `subsidiary` is blank. A subsidiary has the pool's rates until its first row, and a later pool row doesn't end its own terms.
 - A subsidiary's rate is fixed, or is the pool's rate of the same column on that day, with any margin added exactly before the interest is worked out. The result may be negative.
 - If the pool's rate plus a margin doesn't fit in 64 bits of millionths on a day of the month, just that subsidiary is held back, for a figure that's too large. That goes for either rate, since the mail gives both.
-- The rates file has just its four columns, and is otherwise read like the sweep file. A row that can't be read, has `pool` in a pool row's rate, names an unknown subsidiary or repeats a date for the same one or for the pool stops the run, whatever its date, and even with `--only`. So does having no pool row in force on the month's first day, even if every subsidiary has fixed rates.
+- The rates file has just its four columns, and is otherwise read like a sweep file. A row that can't be read, has `pool` in a pool row's rate, names an unknown subsidiary or repeats a date for the same one or for the pool stops the run, whatever its date, and even with `--only`. So does having no pool row in force on the month's first day, even if every subsidiary has fixed rates.
 - If a subsidiary's pair of rates changes within the month, its mail gives each stretch of days with the same pair, in date order, under its dates. That goes for a rate that its balance never used, too.
 - No record is kept between runs, so a second run mails afresh.
-- A sweep dated outside the month holds back that subsidiary's statement, and so does a worked-out figure that doesn't fit in 64 bits of cents.
+- A run takes one `--sweeps` or more. Each file has its own header and is read by itself, and may have no sweeps. The list, the mail and the sheet don't say which file a sweep came from.
+- A file that has sweeps can't be given twice, even by another path or through a link. That's a mistake in the later of the two.
+- A run reports just its first mistake. It reads the balances file, then the sweep files in the order given, then the rates file. The message names the file, and counts lines within it.
+- A sweep dated outside the month holds back that subsidiary's statement, and so does a worked-out figure that doesn't fit in 64 bits of cents. Of several such sweeps, the held line gives the first, by the order of the files and then of their lines.
 - A row that can't be read, a subsidiary that's listed twice or a sweep for an unknown one stops the run before anything is mailed, even with `--only`.
-- Two identical sweep rows both count, since a subsidiary may have several bank accounts.
+- Two identical sweep rows both count, in one file or in two, since a subsidiary may have several bank accounts.
 - Files are UTF-8 with commas. Columns come in any order and any case, cells are trimmed, and empty rows are skipped.
-- No cell of the sweep file has several lines. A line break is an LF or a CR, and counts even at a cell's edge, or in a row that's otherwise empty.
+- No cell of a sweep file has several lines. A line break is an LF or a CR, and counts even at a cell's edge, or in a row that's otherwise empty.
 - In the balances file, a line break at a cell's edge is trimmed, unless the cell also has as many commas as a whole row. Then a quote may be stray, and the file is refused.
 - A sweep or `--only` has to spell a subsidiary's id exactly. Two ids in the balances file that differ only in case, extra spaces or invisible characters count as one that's listed twice.
-- The sweep file may have columns besides `subsidiary`, `date`, `amount` and `currency`, which are ignored. The balances file may not, so that a misspelled `closing` is noticed. A file is refused if a column that's read comes twice, or a row that isn't empty is wider or narrower than the header.
+- A sweep file may have columns besides `subsidiary`, `date`, `amount` and `currency`, which are ignored. The balances file may not, so that a misspelled `closing` is noticed. A file is refused if a column that's read comes twice, or a row that isn't empty is wider or narrower than the header.
 - An amount has no thousands separators, no exponent and no fraction of a cent. Dates are written as 2027-02-10.
 - An amount from 1 to 999 with three decimals, such as `15.000`, is refused, since its point may mark thousands.
 - A rate needs its % sign, has up to four decimals and may be negative.
