@@ -1,4 +1,4 @@
-// Reads the balances file, the sweep file and the rates file. Any mistake refuses the whole file,
+// Reads the balances file, the sweep files and the rates file. Any mistake refuses the whole file,
 // since a row that can't be read might belong on anyone's statement.
 import csv
 import smtp
@@ -31,6 +31,9 @@ pub spec fn rows_in(file: [u8]) -> [Row] {
   header = table.first() else return []
   named(header.map(name => name.trim().lower_ascii()), table[1..])
 }
+
+// The rows of one file after another, each under its own file's header.
+pub spec fn rows_in_all(files: [List<u8>]) -> [Row] { files.flat_map(file => rows_in(file)) }
 
 spec fn filled(text: [u8]) -> [List<List<u8>>] {
   csv.table_of(text, ',').filter(cells => not is_empty_row(cells))
@@ -128,14 +131,14 @@ pub spec fn has_gained(loan: Loan, was: Loan, id: [u8], rows: [Row]) -> Bool {
       == was.sweeps.map(sweep => some(sweep)) + sweeps_for(id, rows)
 }
 
-// Whether these are the loans in the two files, with every sweep on the loan that its row names.
-pub spec fn are_loans_in(loans: Loans, balances: [u8], sweeps: [u8]) -> Bool {
+// Whether these are the balances file's loans, with every sweep on the loan that its row names.
+pub spec fn are_loans_in(loans: Loans, balances: [u8], sweeps: [Row]) -> Bool {
   opaque
   are_balances_in(loans, balances)
     and (every id, loan in loans {
-      loan.sweeps.map(sweep => some(sweep)) == sweeps_for(id, rows_in(sweeps))
+      loan.sweeps.map(sweep => some(sweep)) == sweeps_for(id, sweeps)
     })
-    and (every row in rows_in(sweeps) {
+    and (every row in sweeps {
       any id, _ in loans { row.cell("subsidiary") == id }
     })
 }
@@ -190,7 +193,7 @@ spec fn is_open(reader: csv.Reader) -> Bool {
 }
 
 pub fn read_balances(text: Str) -> Loans {
-  claim if succeeds { are_balances_in(result, text) }
+  claim if succeeds { are_loans_in(result, text, []) }
   claim if succeeds {
     every id, loan in result { loan.id == id and loan.sweeps.is_empty() }
   }
@@ -247,10 +250,10 @@ pub fn add_sweeps(edit loans: Loans, text: Str, currency: Str) {
   }
 
   claim every balances: List<u8> {
-    if succeeds
-        and are_balances_in(old loans, balances)
-        and (every _, loan in old loans { loan.sweeps.is_empty() }) {
-      are_loans_in(loans, balances, text)
+    every earlier: List<Row> {
+      if succeeds and are_loans_in(old loans, balances, earlier) {
+        are_loans_in(loans, balances, earlier + rows_in(text))
+      }
     }
   }
 

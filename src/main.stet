@@ -212,15 +212,22 @@ fn read_login(options: Options) -> Login? {
   }
 }
 
+// Whether the file was read as this text, which keeps the rules of a sweep file.
+spec fn is_sweep_file(file: cli.File, text: [u8], currency: [u8]) -> Bool {
+  (any io.read_text(path, _) returned found { path == file.path() and found == text })
+    and inputs.are_sweeps_in(currency, text)
+    and inputs.are_rows_lines(text)
+}
+
 fn read_loans(options: Options) -> Loans {
   claim if succeeds {
-    any io.read_text(first, _) returned balances {
-      any io.read_text(second, _) returned sweeps {
-        first == options.balances.path()
-          and second == options.sweeps.path()
-          and inputs.are_loans_in(result, balances, sweeps)
-          and inputs.are_sweeps_in(options.currency, sweeps)
-          and inputs.are_rows_lines(sweeps)
+    any io.read_text(path, _) returned balances {
+      path == options.balances.path() and any texts: List<List<u8>> {
+        texts.size == options.sweeps.size
+          and (every at, file in options.sweeps {
+            is_sweep_file(file, texts[at], options.currency)
+          })
+          and inputs.are_loans_in(result, balances, inputs.rows_in_all(texts))
       }
     }
   }
@@ -228,7 +235,10 @@ fn read_loans(options: Options) -> Loans {
   claim if succeeds { inputs.are_by_id(result) }
 
   var loans = read_file(options.balances, text => inputs.read_balances(text))
-  read_file(options.sweeps, text => inputs.add_sweeps(edit loans, text, options.currency))
+  for file in options.sweeps {
+    read_file(file, text => inputs.add_sweeps(edit loans, text, options.currency))
+  }
+
   loans
 }
 

@@ -476,3 +476,159 @@ test "a run takes either --rates or both of the other rates" with scenarios {
     }
   })
 }
+
+const north = "subsidiary,date,amount\nDE01,2027-02-10,-15000.00\n"
+
+const south = """
+  Date,Memo,Amount,Currency,Subsidiary
+  2027-02-20,"top-up, week 8",5000.00,EUR,DE01
+  2027-02-15,,30000.00,eur,FR01
+  """
+
+const west = "amount,subsidiary,date\n"
+
+const beta_with_sweep =
+  "FR01: closing 9958.00 (no booked figure), interest -42.00, to bob@beta.example"
+
+fn write_banks(north_text: Str = north, south_text: Str = south) {
+  write_file("north.csv", north_text)
+  write_file("south.csv", south_text)
+  write_file("west.csv", west)
+}
+
+// Each word of `banks` names a sweep file, without its .csv.
+fn run_banks(banks: Str, extra: Str = "--dry-run", rates: Str = usual_rates) -> CommandResult {
+  files = banks.words().map(bank => "--sweeps {bank}.csv").join(" ")
+  run_command("{command_line(rates).replace("--sweeps s.csv", files)} {extra}")
+}
+
+fn stopped(message: Str) -> CommandResult {
+  CommandResult { exit_code: 2, stderr: "pool-statements: {message}\n" }
+}
+
+test "a statement has the sweeps from every bank, in any order of the files" with scenarios {
+  banks = each("north south", "south north", "west north south", "south north west")
+  with_tool(() => {
+    write_banks()
+    expect run_banks(banks) == CommandResult {
+      stdout: "ready   {alpha_summary}\nready   {beta_with_sweep}\n2 ready, 0 held back\n",
+    }
+  })
+}
+
+test "several sweep files, one with just its header, go with a rates file" with scenarios {
+  with_tool(() => {
+    write_banks()
+    write_file("b.csv", unbooked_balances)
+    write_file("r.csv", group_rates.lines()[..4].join("\n"))
+    expect run_banks("south west north", rates: from_file) == CommandResult {
+      stdout: """
+        ready   DE01: closing 0.25 (no booked figure), interest 0.25, to ann@alpha.example
+        ready   FR01: closing 9937.00 (no booked figure), interest -63.00, to bob@beta.example
+        2 ready, 0 held back
+
+        """,
+    }
+  })
+}
+
+test "the same amount on the same day at two banks counts twice" with scenarios {
+  with_tool(() => {
+    write_file("b.csv", balances.replace("-1.00", "20047.00"))
+    write_banks(
+      "subsidiary,date,amount,account\nDE01,2027-02-10,5000.00,N-1001\n",
+      "subsidiary,date,amount,account\nDE01,2027-02-10,5000.00,S-77\nFR01,2027-02-01,2000.00,S-78\n",
+    )
+    expect run_banks("north south") == CommandResult {
+      stdout: """
+        ready   DE01: closing 20047.00 (as booked), interest 47.00, to ann@alpha.example
+        ready   FR01: closing -18100.80 (no booked figure), interest -100.80, to bob@beta.example
+        2 ready, 0 held back
+
+        """,
+    }
+  })
+}
+
+test "the held line gives the first sweep outside the month, by file and then by line"
+    with scenarios {
+  (banks, first) =
+    each(("south north", "250.00 on 2027-03-02"), ("north south", "100.00 on 2027-01-31"))
+  with_tool(() => {
+    write_file("b.csv", unbooked_balances)
+    write_banks(
+      "subsidiary,date,amount\nDE01,2027-01-31,100.00\n",
+      "subsidiary,date,amount\nFR01,2027-02-15,30000.00\n"
+        + "DE01,2027-03-02,250.00\nDE01,2027-03-01,75.00\n",
+    )
+    expect run_banks(banks) == CommandResult {
+      exit_code: 1,
+      stdout: "held    DE01: its sweep of {first} is outside the month\n"
+        + "ready   {beta_with_sweep}\n1 ready, 1 held back\n",
+    }
+  })
+}
+
+test "a mistake in any bank's file stops the run, at that file's own line" with scenarios {
+  (text, message) = each(
+    (
+      "subsidiary,date,amount,currency\nDE01,2027-02-20,5000.00,EUR\nFR01,2027-02-15,30000.00,USD\n",
+      "line 3: currency \"USD\" isn't the run's currency, EUR",
+    ),
+    ("DE01,2027-02-20,5000.00\n", "line 1: there is no column \"subsidiary\""),
+    ("", "line 1: there is no column \"subsidiary\""),
+  )
+  banks = each("north south", "north south west", "south north")
+  with_tool(() => {
+    write_file("b.csv", unbooked_balances)
+    write_banks(south_text: text)
+    for extra in ["", "--only DE01", "--only DE01 --dry-run"] {
+      expect run_banks(banks, extra) == stopped("south.csv, {message}")
+    }
+
+    expect mails_in_all() == 0
+  })
+}
+
+test "of several bad or missing files, the message is about the one given first" with scenarios {
+  in_south = "south.csv, line 4: date \"2027-02-30\" isn't a date such as 2027-01-31"
+  (banks, message) = each<(Str, Str)>(
+    ("south north", in_south),
+    ("north south", "north.csv, line 2: subsidiary \"ES01\" isn't in the balances file"),
+    ("south east", in_south),
+    ("west east south", "east.csv: no such file or folder"),
+  )
+  with_tool(() => {
+    write_banks(
+      "subsidiary,date,amount\nES01,2027-02-10,100.00\n",
+      "subsidiary,date,amount\nDE01,2027-02-20,5000.00\n"
+        + "FR01,2027-02-15,30000.00\nFR01,2027-02-30,1.00\n",
+    )
+    expect run_banks(banks, each("", "--dry-run")) == stopped(message)
+    expect mails_in_all() == 0
+  })
+}
+
+test "a bank's file that can't be read stops the run" with scenarios {
+  with_tool(() => {
+    write_file("north.csv", north)
+    expect run_banks("north south", each("", "--dry-run"))
+      == stopped("south.csv: no such file or folder")
+    expect mails_in_all() == 0
+  })
+}
+
+test "a run needs a sweep file, and takes just one file of balances or rates" with scenarios {
+  with_tool(() => {
+    expect run_banks("") == stopped("--sweeps is needed (see --help)")
+    expect run_tool("--balances b.csv") == stopped("--balances was given twice (see --help)")
+    expect run_tool(from_file, rates: from_file) == stopped("--rates was given twice (see --help)")
+  })
+}
+
+test "--help says that --sweeps can be repeated" with scenarios {
+  with_tool(() => {
+    help = run_command("--help").stdout
+    expect help.lines().any(line => line.contains("--sweeps") and line.contains("can be repeated"))
+  })
+}

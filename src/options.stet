@@ -12,7 +12,7 @@ import ./relay { Security }
 pub data Options {
   month: YearMonth,  // the month, such as 2027-02
   balances: cli.File,  // CSV of subsidiary, name, contact, opening and optionally closing
-  sweeps: cli.File,  // CSV of subsidiary, date, amount and optionally currency
+  sweeps: SweepFiles,  // a bank's CSV of subsidiary, date, amount and optionally currency
   rates: cli.File?,  // CSV of subsidiary, from, lending and borrowing, in place of the next two
   lending_rate: Rate?,  // yearly, on what a subsidiary is owed, such as 3.25%
   borrowing_rate: Rate?,  // yearly, on what a subsidiary owes
@@ -27,6 +27,8 @@ pub data Options {
   where (rates is none) == (lending_rate is not none)
       and (rates is none) == (borrowing_rate is not none),
     "give either --rates, or both --lending-rate and --borrowing-rate"
+
+pub type SweepFiles = List<cli.File> where it.size > 0
 
 pub Options is cli.Cli {
   month as "--month YYYY-MM",
