@@ -233,7 +233,9 @@ pub fn read_balances(text: Str) -> Loans {
   loans
 }
 
-pub fn add_sweeps(edit loans: Loans, text: Str, currency: Str) {
+// Returns whether the file has any sweeps.
+pub fn add_sweeps(edit loans: Loans, text: Str, currency: Str) -> Bool {
+  claim if succeeds { result == not rows_in(text).is_empty() }
   claim if succeeds { are_sweeps_in(currency, text) and are_rows_lines(text) }
   claim loans.keys() == (old loans).keys()
   claim if succeeds {
@@ -258,6 +260,7 @@ pub fn add_sweeps(edit loans: Loans, text: Str, currency: Str) {
   }
 
   var rows = open(text, sweep_columns, optional: ["currency"], allows_line_breaks: false)
+  var has_sweeps = false
   spec var done: List<Row> = []
   while next_row(edit rows) {
     invariant is_open(rows.reader) and rows_in(text) == done + ahead(rows)
@@ -283,7 +286,10 @@ pub fn add_sweeps(edit loans: Loans, text: Str, currency: Str) {
     }
 
     loan.sweeps.push(Sweep { date: swept_on, amount: amount(rows, "amount") })
+    has_sweeps = true
   }
+
+  has_sweeps
 }
 
 pub fn read_rates(text: Str, loans: Loans) -> List<Change> {

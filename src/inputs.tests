@@ -5,7 +5,7 @@ const alpha_row = "DE01,Alpha GmbH,ann@alpha.example,10000,\n"
 
 fn read_both(balances: Str, sweeps: Str) -> Loans {
   var loans = read_balances(balances)
-  add_sweeps(edit loans, sweeps, "EUR")
+  _ = add_sweeps(edit loans, sweeps, "EUR")
   loans
 }
 

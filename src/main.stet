@@ -18,6 +18,7 @@ const exit_not_mailed: u8 = 3
 
 type BadInput { message: Text }
 type ListLost { message: Text }
+data FileIdentity { device: Int, inode: Int }
 type Tally { mailed: Int = 0, unsent: Int = 0, unsure: Int = 0 }
 
 // The only way out to the network is with a Statement, and every Statement reconciles.
@@ -235,11 +236,26 @@ fn read_loans(options: Options) -> Loans {
   claim if succeeds { inputs.are_by_id(result) }
 
   var loans = read_file(options.balances, text => inputs.read_balances(text))
+  var counted = Map<FileIdentity?, Text>()
   for file in options.sweeps {
-    read_file(file, text => inputs.add_sweeps(edit loans, text, options.currency))
+    identity = identify(file)
+    if counted.get(identity) is some(earlier) {
+      fail BadInput {
+        message: "{file.text()}: already given as {earlier}, so its sweeps would count twice",
+      }
+    }
+
+    has_sweeps = read_file(file, text => inputs.add_sweeps(edit loans, text, options.currency))
+    if has_sweeps { counted[identity] = file.text() }
   }
 
   loans
+}
+
+// It's the same by any path or link. It's none for a missing file, which reading then reports.
+fn identify(file: cli.File) -> FileIdentity? {
+  stat = io.stat(file.path()) catch e { fail BadInput { message: "{e.unquoted()}" } }
+  stat.map(found => FileIdentity { device: found.device, inode: found.inode })
 }
 
 fn read_schedule(options: Options, loans: Loans) -> Schedule {

@@ -618,6 +618,33 @@ test "a bank's file that can't be read stops the run" with scenarios {
   })
 }
 
+test "a file that's given twice stops the run, in its turn among the mistakes" with scenarios {
+  twice = "already given as north.csv, so its sweeps would count twice"
+  (banks, message) = each<(Str, Text)>(
+    ("north north", "north.csv: {twice}"),
+    ("north south west ./north", "./north.csv: {twice}"),
+    ("north north east", "north.csv: {twice}"),
+    ("north east north", "east.csv: no such file or folder"),
+  )
+  with_tool(() => {
+    write_file("b.csv", unbooked_balances)
+    write_banks()
+    expect run_banks(banks, each("", "--only FR01")) == stopped(message)
+    expect mails_in_all() == 0
+  })
+}
+
+test "two files may have the same text, and one with no sweeps may come twice" with scenarios {
+  with_tool(() => {
+    half = north.replace("-15000.00", "-7500.00")
+    write_banks(half, half)
+    write_file("s.csv", "subsidiary,date,amount\nDE01,2027-02-20,5000.00\n")
+    expect run_banks("west north south s west") == CommandResult {
+      stdout: "ready   {alpha_summary}\nready   {beta_summary}\n2 ready, 0 held back\n",
+    }
+  })
+}
+
 test "a run needs a sweep file, and takes just one file of balances or rates" with scenarios {
   with_tool(() => {
     expect run_banks("") == stopped("--sweeps is needed (see --help)")
