@@ -81,7 +81,22 @@ def model(opening, sweeps, pairs, month, days_in_year):
     return rows, closing
 
 
-def check(month, days, days_in_year, options="", has_rates_file=False):
+def write_sweeps(rng, sweep_rows, other_banks):
+    """Deals the rows out to sweeps.csv and the other banks' files, and returns the options for those."""
+    names = ["sweeps.csv"] + [f"bank{n}.csv" for n in range(other_banks)]
+    for at, name in enumerate(names):
+        columns = ["subsidiary", "date", "amount"]
+        if at > 0:
+            columns += rng.sample(["currency", "memo"], at % 3)
+            rng.shuffle(columns)
+        with open(name, "w", newline="") as file:
+            writer = csv.DictWriter(file, columns, extrasaction="ignore", lineterminator="\n")
+            writer.writeheader()
+            writer.writerows({**row, "currency": "EUR", "memo": "ZBA, night"} for row in sweep_rows[at :: len(names)])
+    return " ".join(f"--sweeps {name}" for name in names[1:])
+
+
+def check(month, days, days_in_year, options="", has_rates_file=False, other_banks=0):
     rng = random.Random(1)
     if has_rates_file:
         rates = draw_rates(rng, month)
@@ -107,13 +122,14 @@ def check(month, days, days_in_year, options="", has_rates_file=False):
         else:
             expected[f"finance@s{n}.example"] = (f"Société {n}", rows, pairs)
         balance_rows.append(f"S{n},Société {n},finance@s{n}.example,{money(opening)},{money(closing)}\n")
-        sweep_rows += [f"S{n},{month}-{day:02},{money(cents)}\n" for day, cents in sweeps]
+        sweep_rows += [
+            {"subsidiary": f"S{n}", "date": f"{month}-{day:02}", "amount": money(cents)} for day, cents in sweeps
+        ]
 
     rng.shuffle(sweep_rows)
     with open("balances.csv", "w", encoding="utf-8") as file:
         file.writelines(["subsidiary,name,contact,opening,closing\n", *balance_rows])
-    with open("sweeps.csv", "w") as file:
-        file.writelines(["subsidiary,date,amount\n", *sweep_rows])
+    options += " " + write_sweeps(rng, sweep_rows, other_banks)
 
     start = time.monotonic()
     result, relay = fake_relay.run(f"--month {month} --security plain {options}")
@@ -144,3 +160,4 @@ def check(month, days, days_in_year, options="", has_rates_file=False):
 check("2027-01", 31, 360)
 check("2028-02", 29, 365, "--day-count 365")  # A leap year has 365 days of interest too.
 check("2027-12", 31, 360, has_rates_file=True)
+check("2027-04", 30, 360, other_banks=11)
