@@ -33,7 +33,7 @@ pub spec fn rows_in(file: [u8]) -> [Row] {
 }
 
 // The rows of one file after another, each under its own file's header.
-pub spec fn rows_in_all(files: [List<u8>]) -> [Row] { files.flat_map(file => rows_in(file)) }
+spec fn rows_in_all(files: [List<u8>]) -> [Row] { files.flat_map(file => rows_in(file)) }
 
 spec fn filled(text: [u8]) -> [List<List<u8>>] {
   csv.table_of(text, ',').filter(cells => not is_empty_row(cells))
@@ -132,13 +132,13 @@ pub spec fn has_gained(loan: Loan, was: Loan, id: [u8], rows: [Row]) -> Bool {
 }
 
 // Whether these are the balances file's loans, with every sweep on the loan that its row names.
-pub spec fn are_loans_in(loans: Loans, balances: [u8], sweeps: [Row]) -> Bool {
+pub spec fn are_loans_in(loans: Loans, balances: [u8], sweep_files: [List<u8>]) -> Bool {
   opaque
   are_balances_in(loans, balances)
     and (every id, loan in loans {
-      loan.sweeps.map(sweep => some(sweep)) == sweeps_for(id, sweeps)
+      loan.sweeps.map(sweep => some(sweep)) == sweeps_for(id, rows_in_all(sweep_files))
     })
-    and (every row in sweeps {
+    and (every row in rows_in_all(sweep_files) {
       any id, _ in loans { row.cell("subsidiary") == id }
     })
 }
@@ -238,6 +238,7 @@ pub fn add_sweeps(edit loans: Loans, text: Str, currency: Str) -> Bool {
   claim if succeeds { result == not rows_in(text).is_empty() }
   claim if succeeds { are_sweeps_in(currency, text) and are_rows_lines(text) }
   claim loans.keys() == (old loans).keys()
+  claim if succeeds and are_by_id(old loans) { are_by_id(loans) }
   claim if succeeds {
     every id, loan in loans {
       (old loans).get(id) is some(was) and has_gained(loan, was, id, rows_in(text))
@@ -252,9 +253,9 @@ pub fn add_sweeps(edit loans: Loans, text: Str, currency: Str) -> Bool {
   }
 
   claim every balances: List<u8> {
-    every earlier: List<Row> {
+    every earlier: List<List<u8>> {
       if succeeds and are_loans_in(old loans, balances, earlier) {
-        are_loans_in(loans, balances, earlier + rows_in(text))
+        are_loans_in(loans, balances, earlier + [text.bytes])
       }
     }
   }

@@ -228,7 +228,7 @@ fn read_loans(options: Options) -> Loans {
           and (every at, file in options.sweeps {
             is_sweep_file(file, texts[at], options.currency)
           })
-          and inputs.are_loans_in(result, balances, inputs.rows_in_all(texts))
+          and inputs.are_loans_in(result, balances, texts)
       }
     }
   }
@@ -237,7 +237,17 @@ fn read_loans(options: Options) -> Loans {
 
   var loans = read_file(options.balances, text => inputs.read_balances(text))
   var counted = Map<FileIdentity?, Text>()
-  for file in options.sweeps {
+  spec var done: List<List<u8>> = []
+  for at, file in options.sweeps {
+    invariant inputs.are_by_id(loans) and done.size == at
+    invariant every earlier in 0..at {
+      is_sweep_file(options.sweeps[earlier], done[earlier], options.currency)
+    }
+
+    invariant any io.read_text(path, _) returned balances {
+      path == options.balances.path() and inputs.are_loans_in(loans, balances, done)
+    }
+
     identity = identify(file)
     if counted.get(identity) is some(earlier) {
       fail BadInput {
@@ -245,7 +255,11 @@ fn read_loans(options: Options) -> Loans {
       }
     }
 
-    has_sweeps = read_file(file, text => inputs.add_sweeps(edit loans, text, options.currency))
+    has_sweeps = read_file(file, text => {
+      spec done = done + [text.bytes]
+      inputs.add_sweeps(edit loans, text, options.currency)
+    })
+
     if has_sweeps { counted[identity] = file.text() }
   }
 

@@ -75,7 +75,7 @@ pub spec fn is_true_reason(hold: Hold, loan: Loan, month: YearMonth, schedule: S
     :books_differ(booked, worked_out) => loan.booked_closing == booked
       and worked_out.units == closing_cents(loan, month, schedule)
       and booked != worked_out
-    :outside_month(sweep) => loan.sweeps.has(sweep) and not is_in(sweep.date, month)
+    :outside_month(sweep) => loan.sweeps.first_where(each => not is_in(each.date, month)) == sweep
     :too_large => not figures_fit(loan, month, schedule)
   }
 }
