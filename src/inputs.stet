@@ -143,7 +143,25 @@ pub spec fn are_loans_in(loans: Loans, balances: [u8], sweep_files: [List<u8>]) 
     })
 }
 
-// Whether no row of the sweep file names any currency but this one.
+// Whatever order the files are given in, my loan has the same sweeps, each as often.
+pub proof fn file_order_is_ignored(a: [List<u8>], b: [List<u8>], id: [u8]) {
+  require is_permutation(a, b)
+  claim is_permutation(sweeps_for(id, rows_in_all(a)), sweeps_for(id, rows_in_all(b)))
+
+  prove every row: Row { rows_in_all(a).count_of(row) == rows_in_all(b).count_of(row) } by {
+    count_by_file(a, row)
+    count_by_file(b, row)
+    permutation_sum(a, b, file => rows_in(file).count_of(row))
+  }
+
+  prove is_permutation(rows_in_all(a), rows_in_all(b))
+}
+
+proof fn count_by_file(files: [List<u8>], row: Row) {
+  claim rows_in_all(files).count_of(row) == files.sum(file => rows_in(file).count_of(row))
+}
+
+// Whether no row of a sweep file names any currency but this one.
 pub spec fn are_sweeps_in(currency: [u8], sweeps: [u8]) -> Bool {
   every row in rows_in(sweeps) { row.is_in(currency) }
 }

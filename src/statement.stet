@@ -121,6 +121,19 @@ spec fn balance_cents(loan: Loan, date: Date) -> Int {
   loan.opening.units + so_far.sum(sweep => sweep.amount.units)
 }
 
+// The order of my sweeps changes neither whether I'm due a statement nor any of its figures.
+pub proof fn sweep_order_is_ignored(a: Loan, b: Loan, month: YearMonth, schedule: Schedule) {
+  require b == Loan { ..a, sweeps: b.sweeps } and is_permutation(a.sweeps, b.sweeps)
+  claim reconciles(a, month, schedule) == reconciles(b, month, schedule)
+  claim closing_cents(a, month, schedule) == closing_cents(b, month, schedule)
+  claim every day: Day { is_right_day(day, a) == is_right_day(day, b) }
+
+  prove every date: Date { balance_cents(a, date) == balance_cents(b, date) }
+  prove every date: Date { day_fits(a, date, schedule) == day_fits(b, date, schedule) }
+  prove interest_cents(a, month, schedule) == interest_cents(b, month, schedule)
+  prove figures_fit(a, month, schedule) == figures_fit(b, month, schedule)
+}
+
 pub fn reconcile(loan: Loan, month: YearMonth, schedule: Schedule) -> Statement {
   proved require has_pool_rates(schedule, month.first_day())
   claim succeeds == reconciles(loan, month, schedule)
