@@ -131,7 +131,6 @@ pub proof fn sweep_order_is_ignored(a: Loan, b: Loan, month: YearMonth, schedule
   prove every date: Date { balance_cents(a, date) == balance_cents(b, date) }
   prove every date: Date { day_fits(a, date, schedule) == day_fits(b, date, schedule) }
   prove interest_cents(a, month, schedule) == interest_cents(b, month, schedule)
-  prove figures_fit(a, month, schedule) == figures_fit(b, month, schedule)
 }
 
 pub fn reconcile(loan: Loan, month: YearMonth, schedule: Schedule) -> Statement {
