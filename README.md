@@ -48,8 +48,17 @@ Without `--dry-run`, each statement that was ready is listed as `mailed`, `unsen
 | 2 | An option or a file has a mistake, and nothing was mailed. |
 | 3 | Some are unsent or unsure, or the run stopped because its list couldn't be written. |
 
+## A sweep file from each bank
+`--sweeps` can be repeated, as in `--sweeps north.csv --sweeps south.csv`. The month's sweeps are all the rows of every file, and the order of the files changes no figure.
+
+- Each file has its own header, with its own columns in its own order. A file with just its header is fine.
+- A mistake in any file, or a file that can't be read, stops the run before anything is listed or mailed, even with `--only`. The message names the first such sweep file, and counts lines within it.
+- If a subsidiary has several sweeps outside the month, its held line gives the first, by the order of the files and then of their lines.
+- Giving the same file twice, even by another path or a link, stops the run if the file has any sweeps, since they would count twice.
+- Rows aren't compared with each other, so **a copy of a file counts as another bank's.** Only a booked closing balance would show that, or that a bank's file was left out.
+
 ## Rates that change, or differ by subsidiary
-Give `--rates rates.csv` in place of both `--lending-rate` and `--borrowing-rate`. The file has just these four columns, and is otherwise read like the sweep file.
+Give `--rates rates.csv` in place of both `--lending-rate` and `--borrowing-rate`. The file has just these four columns, and is otherwise read like a sweep file.
 
     subsidiary,from,lending,borrowing
     ,2026-11-01,3.6%,7.2%
@@ -78,8 +87,9 @@ These hold for every input, starting from the options as they were read and the 
 
 **The files,** if they're accepted:
 - Each row of the balances file becomes one loan, with that row's name, contact and figures.
-- Each row of the sweep file becomes one sweep, with its date and amount, on the loan that it names. Only empty rows are skipped.
-- No cell of the sweep file or the rates file has a line break, in the header or in any other row.
+- Every sweep file that's given has been read before anyone is listed or mailed. Each row of each becomes one sweep, with its date and amount, on the loan that it names, in the order of the files and then of their rows. Only empty rows are skipped.
+- The order of the sweep files changes neither which sweeps a subsidiary has, nor its figures, nor whether it reconciles.
+- No cell of a sweep file or the rates file has a line break, in the header or in any other row.
 - A sweep has at most one `currency` cell, which is blank or the run's currency.
 - Each row of the rates file becomes a change of rates, with that row's subsidiary, date and rates, and there are no others. No two rows disagree about one subsidiary, or the pool, on one date, and a pool row is in force on the month's first day.
 
@@ -91,7 +101,7 @@ These hold for every input, starting from the options as they were read and the 
 - The closing balance is the opening balance plus net sweeps plus interest, to the cent, and equals the booked closing balance if there is one.
 - Net sweeps is the sum of all the subsidiary's sweeps, each of which falls on one of the statement's days. A day's balance is the opening balance plus the sweeps up to and including that day.
 - The interest is the sum over every day of the month. Each day's is the exact product of balance, rate and one day, rounded half-even, at that day's lending rate if the subsidiary is owed and its borrowing rate if it owes.
-- A loan is held back just when it has a sweep outside the month, a figure that doesn't fit in 64 bits (of cents, or of millionths for a rate with its margin), or books that differ. The reason that's chosen is true of it.
+- A loan is held back just when it has a sweep outside the month, a figure that doesn't fit in 64 bits (of cents, or of millionths for a rate with its margin), or books that differ. The reason that's chosen is true of it, and a sweep that it gives is the loan's first outside the month.
 
 **The mail:**
 - The program uses the network only to mail such a statement, addressed to its contact alone, and never in a dry run.
@@ -110,9 +120,9 @@ The proofs stop at Stet's libraries. They rely on those to read and write CSV, d
 
 ## What's only tested
 - Reading the command line, including which mixes of rate options are refused, and the login.
-- Which files are refused, and the messages. The proofs alone would let every file be refused. They'd also let 15.000 be read as fifteen, two ids that look alike count as two subsidiaries, and a row of rates come twice.
+- Which files are refused, and the messages, including which file and line they name. The proofs alone would let every file be refused. They'd also let 15.000 be read as fifteen, two ids that look alike count as two subsidiaries, and a row of rates or a whole sweep file come twice.
 - That a row with no line break in it is just one line of the file, which is up to the CSV library, and that stray quotes can't hide a row of the balances file.
 - That a working relay gets the mail: connecting, signing in, and passing the SMTP client's bytes to it. A script also breaks a real relay at each stage of a mail, and sets the list beside what the relay got.
 - Which failures make the relay unusable, so that the remaining statements aren't tried.
 - What a line of the list says after its first word, including that it doesn't quote the password, and the counts on the last line.
-- The mail's other wording, including that it gives no other rate, the rest of the attachment's name, and how the mail looks when it arrives. A script compares 1,470 mails and their sheets, from 910,000 sweeps, with both day counts and with and without a rates file, with a model in exact fractions.
+- The mail's other wording, including that it gives no other rate, the rest of the attachment's name, and how the mail looks when it arrives. A script compares 1,960 mails and their sheets, from 1,210,000 sweeps, with both day counts, with and without a rates file, and from one sweep file and from twelve, with a model in exact fractions.
