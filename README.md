@@ -83,15 +83,18 @@ The sheet gives each day's rate as it was used, margin included. If a subsidiary
     Borrowing rate, while you owe: 7.2000% a year
 
 ## What's proved
-These hold for every input, starting from the options as they were read and the text of the files.
+These hold for every input, starting from the options as they were read and the text of the files. They don't show that a file is complete, or rule out a crash.
+
+A row is what the CSV library reads as one, and a line break is an LF or a CR. **A sweep file whose lines end in any other character can pass for a header with no sweeps** (see REVIEWS.md).
 
 **The files,** if they're accepted:
 - Each row of the balances file becomes one loan, with that row's name, contact and figures.
-- Every sweep file that's given has been read before anyone is listed or mailed. Each row of each becomes one sweep, with its date and amount, on the loan that it names, in the order of the files and then of their rows. Only empty rows are skipped.
+- Every sweep file that's given has been read before anyone is listed or mailed.
+- Each row below a sweep file's header becomes one sweep, with its date and amount, on the loan that it names. Only empty rows are skipped. That a file can't be given twice is only tested.
 - The order of the sweep files changes neither which sweeps a subsidiary has, nor its figures, nor whether it reconciles.
 - No cell of a sweep file or the rates file has a line break, in the header or in any other row.
-- A sweep has at most one `currency` cell, which is blank or the run's currency.
-- Each row of the rates file becomes a change of rates, with that row's subsidiary, date and rates, and there are no others. No two rows disagree about one subsidiary, or the pool, on one date, and a pool row is in force on the month's first day.
+- A sweep has at most one cell under the heading `currency`, and it's blank or the run's currency. A heading with an invisible character in it, such as a no-break space, is another heading, and isn't checked.
+- With `--rates`, every row of that file is taken, with its subsidiary, date and rates, and no rates come from anywhere else. No two rows disagree about one subsidiary, or the pool, on one date. A pool row is in force on the month's first day.
 
 **The rates:**
 - Each day of a statement has the rates in force for that subsidiary on that day: those of its latest row that has begun, or else the pool's, with any margin added exactly to the pool's rate of that day. Without `--rates`, every day has the command line's two.
@@ -101,18 +104,21 @@ These hold for every input, starting from the options as they were read and the 
 - The closing balance is the opening balance plus net sweeps plus interest, to the cent, and equals the booked closing balance if there is one.
 - Net sweeps is the sum of all the subsidiary's sweeps, each of which falls on one of the statement's days. A day's balance is the opening balance plus the sweeps up to and including that day.
 - The interest is the sum over every day of the month. Each day's is the exact product of balance, rate and one day, rounded half-even, at that day's lending rate if the subsidiary is owed and its borrowing rate if it owes.
-- A loan is held back just when it has a sweep outside the month, a figure that doesn't fit in 64 bits (of cents, or of millionths for a rate with its margin), or books that differ. The reason that's chosen is true of it, and a sweep that it gives is the loan's first outside the month.
+- A loan is held back if it has a sweep outside the month, a figure that's too large, or a booked closing balance that differs, and for nothing else. Too large means over 64 bits of cents, or of millionths for a rate with its margin.
+- The reason that's chosen for holding it back is true. If that's a sweep outside the month, it's the first, by the order of the files and then of their rows.
 
 **The mail:**
-- The program uses the network only to mail such a statement, addressed to its contact alone, and never in a dry run.
+- The program uses the network only to mail a statement that reconciles, addressed to its contact alone, and never in a dry run.
 - That statement is for a loan in the files, with the month, the rates and the day count that the analyst gave.
-- The mail's text has its period, totals and day count, each with its label, and says who owes whom. Its rate lines give each stretch of days with the same pair of rates, in order, and nothing else, with the stretch's dates unless there's just one. The sheet, read as CSV, has its figures and each day's rate, and no other rows.
+- The mail's text has its period, totals and day count, each with its label, and says who owes whom.
+- Its rate lines give each stretch of days with the same pair of rates, in order, and nothing else. Each stretch has its dates, unless there's just one.
+- The sheet, read as CSV, has the statement's figures and each day's rate, and no other rows.
 - The attachment's name has none of `/ \ : * ? " < > |`.
-- Unless `--security plain` is given, TLS is up before the SMTP client gets the mail or the password.
+- Unless `--security plain` is given, TLS is up before the SMTP client gets the mail or the password. Checking the relay's certificate is only tested.
 
 **The list,** of every subsidiary or of those that `--only` names:
 - In one run, nobody is mailed or listed twice, and each mail is listed before the next is tried. A run that finishes has listed everyone.
-- Outside a dry run, such a run has tried to mail every loan that reconciles, unless the relay had already turned out to be unusable.
+- Outside a dry run, a run that finishes has tried to mail every loan that reconciles, unless the relay had already turned out to be unusable.
 - `mailed` means that the relay's acceptance was read. `unsent` means that the mail's last line was never written, or that the relay's last reply was a 4xx or 5xx refusal. Any other mail is `unsure`.
 - The exit code of a run that finishes agrees with its list. One that stops for bad input exits with 2, and has mailed nothing.
 
@@ -121,8 +127,8 @@ The proofs stop at Stet's libraries. They rely on those to read and write CSV, d
 ## What's only tested
 - Reading the command line, including which mixes of rate options are refused, and the login.
 - Which files are refused, and the messages, including which file and line they name. The proofs alone would let every file be refused. They'd also let 15.000 be read as fifteen, two ids that look alike count as two subsidiaries, and a row of rates or a whole sweep file come twice.
-- That a row with no line break in it is just one line of the file, which is up to the CSV library, and that stray quotes can't hide a row of the balances file.
+- That the CSV library ends a row at each LF outside quotes, and that stray quotes can't hide a row of the balances file.
 - That a working relay gets the mail: connecting, signing in, and passing the SMTP client's bytes to it. A script also breaks a real relay at each stage of a mail, and sets the list beside what the relay got.
 - Which failures make the relay unusable, so that the remaining statements aren't tried.
-- What a line of the list says after its first word, including that it doesn't quote the password, and the counts on the last line.
+- What a line of the list says after its first word: the subsidiary's id, the figures and the reason, and that it doesn't quote the password. The counts on the last line are only tested too.
 - The mail's other wording, including that it gives no other rate, the rest of the attachment's name, and how the mail looks when it arrives. A script compares 1,960 mails and their sheets, from 1,210,000 sweeps, with both day counts, with and without a rates file, and from one sweep file and from twelve, with a model in exact fractions.
