@@ -39,3 +39,35 @@ Each of these mailed a wrong statement, with exit code 0.
 - **Should a sweep file have to end with a line end?** One that's cut short in its last amount, from `DE01,2027-02-10,-15000.00` to `DE01,2027-02-10,-150`, is accepted, and DE01 closes at 9877.62. Some good CSV files have no last line end, and a cut between rows would still pass. README.md doesn't warn of this.
 - **Should a copy of a bank's file be noticed?** north.csv and a copy of it give 10228.02, for 10128.01. NOTES.md already asks this.
 - `DE01,2027-02-28,1,500.00` under `subsidiary,date,amount,memo` is booked as 1.00. The owner has already chosen to leave this, and README.md warns of it.
+
+## 2027-01-07, second review, at 96f51d7
+I found one small bug, in a message, which mails nothing wrong. The code hasn't changed since the review above, so its three bugs are still open, and I looked elsewhere.
+
+Tried on the built program:
+- **Slow relays:** 41 runs, in all three kinds of security, with a relay that stalls or drips at the greeting, the handshake, RCPT, the mail's end or QUIT. The 5 and 10 minute limits hold, a TLS handshake gets 25 s, and each list agreed with what the relay got.
+- **Other relays:** 20 odd replies, TLS 1.2, client certificates, IPv6, a certificate for an address, and odd logins. Four signals and a suspension during a mail, and closed standard streams.
+- **Many mails:** 40,000 in one run, in 30 s, and 2,000 with each kind of TLS, with only 64 open files allowed. All arrived.
+- **Figures:** 4,000 loans against a new model in exact fractions, in ten months from the year 1 to 9999, with leap years, margins, negative rates and amounts up to 64 bits. All 3,570 mails and sheets matched, and the other 430 were rightly not mailed.
+- **Text:** 4,704 names, with nearly every printable Unicode character and with text that looks like mail syntax, read back from the subject and the body. Ids made from them were read back from the attachment's name.
+- **Mistakes:** 29 odd command lines and about 55 odd files, looking at the line that each message gives.
+
+The cases below use the month, the rates and the balances file of the review above.
+
+### Bug
+**4. A stray quote is blamed on a later, good row, if that row has a quoted cell.** Line 2 of south.csv has a ditto mark, and line 4 is good CSV.
+
+    subsidiary,date,amount,memo
+    DE01,2027-02-10,-15000.00,"
+    DE01,2027-02-15,0.00,night
+    DE01,2027-02-20,5000.00,"ZBA, night"
+
+- Right: the message gives line 2. README.md says that when a cell has a line break, the run "gives the line on which the row begins". It does give line 2 if line 4's memo is `ZBA` or another `"`, and mending line 2 alone makes the file good.
+- Seen: `south.csv, line 4: there's text after a cell's closing quote`. With 5,000 rows between the two, it gives line 5003, and nothing points to line 2. The balances file does the same. The exit code is 2 and nothing is mailed, as it should be.
+
+### For the owner to decide
+The first three mailed a wrong statement, or to a wrong address, with exit code 0.
+
+- **Should the balances and rates files have to end with a line end too?** If `contact` is the last column and the file is cut short in it, `DE01,Alpha,10000.00,10028.00,ann@alpha.exa` is mailed to that address, "as booked". A cut from `.com` to `.co` would name someone else's domain, and a booked closing balance doesn't help. A last rate that's cut from `pool+1.8%` to `pool` is accepted too.
+- **Should a bank's debit/credit column be refused?** It's ignored like a memo. Under `subsidiary,date,amount,debit/credit`, the rows `DE01,2027-02-10,15000.00,D` and `DE01,2027-02-20,5000.00,C` both count as going into the pool, so DE01 closes at 30061.00, for -1.00. README.md says what a positive amount means, but doesn't warn of this.
+- **Should the pool's rows be marked by a word, in place of a blank?** Someone who writes an id just once above its rows, or merges those cells, changes everyone's rates. With `,2027-02-15,1%,8%` meant for DE01 and written below `DE01,2027-02-01,2%,9%`, FR01, which opens at -20000.00, pays 118.16 for 112.00. That's as README.md says, and the list doesn't show the rates.
+- **Should a file that isn't UTF-8 be refused with a line?** One Windows-1252 `ü` in a memo gives just `south.csv: it isn't UTF-8 text`, so the analyst has to search the whole file.
