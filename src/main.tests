@@ -659,3 +659,16 @@ test "--help says that --sweeps can be repeated" with scenarios {
     expect help.lines().any(line => line.contains("--sweeps") and line.contains("can be repeated"))
   })
 }
+
+test "a stray quote isn't blamed on a later row that has a quoted cell" with scenarios {
+  between = each(1, 5000)
+  with_tool(() => {
+    write_file(
+      "s.csv",
+      "subsidiary,date,amount,memo\nDE01,2027-02-10,-15000.00,\"\n"
+        + "DE01,2027-02-15,0.00,night\n".repeat(between)
+        + "DE01,2027-02-20,5000.00,\"ZBA, night\"\n",
+    )
+    expect run_tool() == stopped("s.csv, line 2: there's text after a cell's closing quote")
+  })
+}
