@@ -431,3 +431,82 @@ test "a damaged rates file is read or refused, without a panic" (position: u16, 
 
   _ = rates_refusal(file.utf8_lossy())
 }
+
+table FileKind | columns: Str {
+  balances     | "subsidiary,name,contact,opening"
+  sweeps       | "subsidiary,date,amount,memo"
+  rates        | "subsidiary,from,lending,borrowing"
+}
+
+fn FileKind.refusal(self, text: Str) -> Text {
+  match self {
+    :balances => refusal(text)
+    :sweeps => refusal("{header}{alpha_row}", text)
+    :rates => rates_refusal(text)
+  }
+}
+
+data Layout { is_quoted: Bool, has_cr: Bool, is_below_gap: Bool, is_tall: Bool }
+
+// A good row, without its line end. Row 0 is the header.
+fn FileKind.row(self, number: Int, layout: Layout) -> Text {
+  from = "{(2000 + number).zero_pad(4)}-02-01"
+  plain: Text = match self {
+    _ if number == 0 => @columns
+    :balances => "S{number},Bêta,bob@beta.example,-20000.00"
+    :sweeps => "DE01,{from},-15000.00,5 €"
+    :rates => "DE01,{from},2%,pool+1.8%"
+  }
+
+  if not layout.is_quoted { return plain }
+
+  // Just the balances file may have a line break, at the edge of a cell.
+  edge = if layout.is_tall and self is :balances { "\n" } else { "" }
+  plain.split(',').map(text => "\"{text}{edge}\"").join(",")
+}
+
+fn Layout.gap(self) -> Str {
+  if @is_below_gap { "\n,,\r\n" } else { "" }
+}
+
+fn Layout.line_end(self) -> Str {
+  if @has_cr { "\r\n" } else { "\n" }
+}
+
+fn FileKind.rows(self, first_number: Int, layouts: [Layout]) -> Text {
+  var text = ""
+  for at, layout in layouts {
+    text.add("{layout.gap()}{@row(first_number + at, layout)}{layout.line_end()}")
+  }
+
+  text
+}
+
+type Layouts = List<Layout> where it.size <= 6
+
+test "whatever is wrong with one row, the message gives the line on which it begins" (
+  above: Layouts,
+  layout: Layout,
+  below: Layouts,
+) {
+  for kind in FileKind.all {
+    before = kind.rows(0, above) + layout.gap()
+    row = kind.row(above.size, layout)
+    after = layout.line_end() + kind.rows(above.size + 1, below)
+    has_rows = above.size + below.size > 0
+    if has_rows { expect kind.refusal("{before}{row}{after}") == "accepted" }
+
+    for at in 0..=row.size {
+      // A position inside a character has no slices.
+      left = row.slice(0, at) else continue
+      for damage in ["\"", ",\"", "\"x", "\rx", ",x,"] {
+        if above.is_empty() and damage == ",x," { continue }  // A header may have more columns.
+
+        message = kind.refusal("{before}{left}{damage}{row[at..]}{after}")
+        if has_rows and message != "accepted" {
+          expect message.starts_with("{before.count("\n") + 1}: ")
+        }
+      }
+    }
+  }
+}
