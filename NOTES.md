@@ -21,6 +21,7 @@
 14. Another subsidiary's terms never change my statement.
 15. My statement has my sweeps from every bank, whatever order the files are given in.
 16. A mistake in any bank's file stops the run before anyone is mailed.
+17. A message's line is the one on which the faulty row begins.
 
 ## Other rules
 - A statement reconciles against the booked closing balance, which is optional. A statement without one is mailed, and listed with "no booked figure".

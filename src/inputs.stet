@@ -467,7 +467,11 @@ fn next_filled(edit reader: csv.Reader, allows_line_breaks: Bool) -> Bool {
       or is_unbroken(reader.remaining()) == is_unbroken((old reader).remaining())
 
     spec was = reader.remaining()
-    has_row = reader.next() catch e { fail Mistake { line: e.line, message: "{e.kind.message()}" } }
+    has_row = reader.next() catch e {
+      // e.line is where the reader gave up, which may be far below a stray quote.
+      fail Mistake { line: reader.line, message: "{e.kind.message()}" }
+    }
+
     if not has_row { return false }
 
     // CSV reads all the lines between two stray quotes as one cell, whatever rows they hold.

@@ -502,6 +502,9 @@ test "whatever is wrong with one row, the message gives the line on which it beg
       for damage in ["\"", ",\"", "\"x", "\rx", ",x,"] {
         if above.is_empty() and damage == ",x," { continue }  // A header may have more columns.
 
+        // This closes the cell and ends the row, so the next line does begin another.
+        if damage.ends_with("\"") and row[at..].starts_with("\n") { continue }
+
         message = kind.refusal("{before}{left}{damage}{row[at..]}{after}")
         if has_rows and message != "accepted" {
           expect message.starts_with("{before.count("\n") + 1}: ")
