@@ -19,7 +19,7 @@ test "reads files as a spreadsheet saves them, with the columns in any order" {
   loans = read_both(
     "\u{feff}Name, Subsidiary,Opening,Contact\r\n\"Alpha GmbH\",DE01, 10000.00,ann@alpha.example\r\n",
     "date,account,amount,subsidiary\n2027-02-20,1,+5000,DE01\n\n"
-      + "2027-02-10,1,-20000.0,DE01\n2027-02-10,2,5000.000, DE01",
+      + "2027-02-10,1,-20000.0,DE01\n2027-02-10,2,5000.000, DE01\n",
   )
   expect loans.keys() == ["DE01"]
 
@@ -32,7 +32,7 @@ test "reads files as a spreadsheet saves them, with the columns in any order" {
 
 test "empty rows are skipped" {
   loans =
-    read_both("{header},,,,\n{alpha_row}", "subsidiary,date,amount\n,,\nDE01,2027-02-01,1\n, ,")
+    read_both("{header},,,,\n{alpha_row}", "subsidiary,date,amount\n,,\nDE01,2027-02-01,1\n, ,\n")
   expect loans.values().map(loan => loan.sweeps.size) == [1]
 }
 
@@ -54,7 +54,7 @@ fn with_empty_rows(take lines: List<Text>, empty_rows: [EmptyRow]) -> Text {
     lines.insert(Int(row.above) % (lines.size + 1), space + ",{space}".repeat(row.commas % 8))
   }
 
-  lines.join("\n")
+  lines.join("\n") + "\n"
 }
 
 test "empty rows and other columns change nothing" (empty_rows: List<EmptyRow>, others: List<u8>) {
@@ -82,8 +82,8 @@ test "a file is refused if it's unclear which cell is meant" {
     ("subsidiary,date,amount\n,,\nTotal", 3),
     ("subsidiary,date,amount,Amount\nDE01,2027-02-01,1,2", 1),
   )
-  expect refusal("{header}{alpha_row}", sweeps).starts_with("{line}: ")
-  expect refusal("{header.trim()},closing\nA,A,a@a.example,1,,2").starts_with("1: ")
+  expect refusal("{header}{alpha_row}", "{sweeps}\n").starts_with("{line}: ")
+  expect refusal("{header.trim()},closing\nA,A,a@a.example,1,,2\n").starts_with("1: ")
 }
 
 test "a closing balance may be blank, and zero isn't blank" {
@@ -96,12 +96,14 @@ test "a mistake in the balances names its line" {
   expect refusal(header) == "1: there are no subsidiaries"
   expect refusal("subsidiary,name,contact,opening,closng\n") == "1: unknown column \"closng\""
   expect refusal("{header}{alpha_row}{alpha_row}") == "3: subsidiary \"DE01\" is listed twice"
-  expect refusal("{header},A,a@a.example,1,") == "2: subsidiary \"\" isn't one line of text"
-  expect refusal("{header}A,\"a\nb\",a@a.example,1,") == "2: name \"a\nb\" isn't one line of text"
-  expect refusal("{header}A,A,a@a.example;b@b.example,1,")
+  expect refusal("{header},A,a@a.example,1,\n") == "2: subsidiary \"\" isn't one line of text"
+  expect refusal("{header}A,\"a\nb\",a@a.example,1,\n") == "2: name \"a\nb\" isn't one line of text"
+  expect refusal("{header}A,A,a@a.example;b@b.example,1,\n")
     == "2: contact \"a@a.example;b@b.example\" isn't one email address"
-  expect refusal("{header}A,A,a@a.example,1,n/a").starts_with("2: closing \"n/a\" isn't an amount")
-  expect refusal("subsidiary,name,contact,opening,Opening\nA,A,a@a.example,1,2").starts_with("1: ")
+  expect refusal("{header}A,A,a@a.example,1,n/a\n")
+    .starts_with("2: closing \"n/a\" isn't an amount")
+  expect refusal("subsidiary,name,contact,opening,Opening\nA,A,a@a.example,1,2\n")
+    .starts_with("1: ")
 }
 
 test "a no-break space doesn't hide a subsidiary that's listed twice" {
@@ -125,16 +127,16 @@ test "ids that read the same are one subsidiary" (before: Padding, after: Paddin
   (left, right) = (before.map(char => char.text).join(""), after.map(char => char.text).join(""))
   first = "{header}RÉ 1,A,a@a.example,1,\n"
   for spelling in ["RÉ 1", "ré 1", "RE\u{301} 1", "RÉ\u{a0}1", "R\u{200b}É 1"] {
-    expect refusal("{first}{left}{spelling}{right},A,a@a.example,1,").ends_with("is listed twice")
+    expect refusal("{first}{left}{spelling}{right},A,a@a.example,1,\n").ends_with("is listed twice")
   }
 
   for other in ["RE 1", "RÉ 2", "RÉ 11", "RÉ-1", "R É1"] {
-    expect refusal("{first}{left}{other}{right},A,a@a.example,1,") == "accepted"
+    expect refusal("{first}{left}{other}{right},A,a@a.example,1,\n") == "accepted"
   }
 
   // Nor can they hide that an id or a name is missing.
-  expect refusal("{header}{left},A,a@a.example,1,").ends_with("isn't one line of text")
-  expect refusal("{header}A,{right},a@a.example,1,").ends_with("isn't one line of text")
+  expect refusal("{header}{left},A,a@a.example,1,\n").ends_with("isn't one line of text")
+  expect refusal("{header}A,{right},a@a.example,1,\n").ends_with("isn't one line of text")
 }
 
 test "a mistake in the sweeps names its line" {
@@ -143,7 +145,7 @@ test "a mistake in the sweeps names its line" {
     ("DE01,2027-02-29,1", "date \"2027-02-29\" isn't a date such as 2027-01-31"),
     ("DE01,01/02/2027,1", "date \"01/02/2027\" isn't a date such as 2027-01-31"),
   )
-  expect refusal("{header}{alpha_row}", "subsidiary,date,amount\n{row}") == "2: {expected}"
+  expect refusal("{header}{alpha_row}", "subsidiary,date,amount\n{row}\n") == "2: {expected}"
 }
 
 table CurrencyCell | text: Str | is_allowed: Bool {
@@ -176,12 +178,12 @@ test "sweeps are read just when all are in the run's currency" (cells: List<Curr
 
 test "an amount is never rounded, guessed or cut at a comma" {
   text = each("", "-", "0.005", "4.00638E+11", "\"1,000\"", "1,000", "(5)", "92233720368547758.08")
-  expect refusal("{header}{alpha_row}", "subsidiary,date,amount\nDE01,2027-02-01,{text}")
+  expect refusal("{header}{alpha_row}", "subsidiary,date,amount\nDE01,2027-02-01,{text}\n")
     .starts_with("2: ")
 }
 
 test "a point between thousands isn't taken for a decimal point" {
-  expect refusal("{header}{alpha_row}", "subsidiary,date,amount\nDE01,2027-02-01,-15.000")
+  expect refusal("{header}{alpha_row}", "subsidiary,date,amount\nDE01,2027-02-01,-15.000\n")
     .starts_with("2: amount \"-15.000\" isn't an amount")
 }
 
@@ -213,8 +215,8 @@ test "however an amount is written, it's read right or refused" (cents: i16, zer
     for has_cents in [true, false] {
       text = "\"{written(money, thousands, point, has_cents)}\""
       loans = read_both(
-        "{header}A,A,a@a.example,{text},{text}",
-        "subsidiary,date,amount\nA,2027-02-01,{text}",
+        "{header}A,A,a@a.example,{text},{text}\n",
+        "subsidiary,date,amount\nA,2027-02-01,{text}\n",
       ) catch _ {
         expect (thousands, point) != ("", ".")
         continue
@@ -298,7 +300,7 @@ test "two stray quotes in the balances file don't put one subsidiary's figures i
 }
 
 test "a line break at the edge of a name is trimmed, if it can't be hiding a row" {
-  loans = read_balances("{header}DE01,\"Alpha, Inc.\n\",ann@alpha.example,1,")
+  loans = read_balances("{header}DE01,\"Alpha, Inc.\n\",ann@alpha.example,1,\n")
   expect loans.values().map(loan => loan.name) == ["Alpha, Inc."]
 }
 
@@ -325,7 +327,7 @@ test "wherever two quotes fall in the balances file, each line is one loan or th
       if first < second and not keeps_second { quoted[second] = "" }
       quoted[first] = "\"{quoted[first]}"
       quoted[second] += "\""
-      loans = read_balances(quoted.chunks(5).map(row => row.join(",")).join("\n")) catch _ {
+      loans = read_balances(quoted.chunks(5).map(row => row.join(",") + "\n").join("")) catch _ {
         expect first < second
         continue
       }
@@ -412,16 +414,17 @@ test "a mistake in the rates names its line, whatever the row's date" {
 test "a second row for one date is refused, even if it agrees" {
   rows = "{rates_header},2026-05-01,1%,2%\nDE01,2026-05-01,1%,2%\n,2026-06-01,1%,2%\n"
   expect rates_refusal(rows) == "accepted"
-  expect rates_refusal("{rows} ,2026-05-01,1%,2%") == "5: the pool has two rows from 2026-05-01"
-  expect rates_refusal("{rows}DE01,2026-05-01,pool,3%")
+  expect rates_refusal("{rows} ,2026-05-01,1%,2%\n") == "5: the pool has two rows from 2026-05-01"
+  expect rates_refusal("{rows}DE01,2026-05-01,pool,3%\n")
     == "5: subsidiary \"DE01\" has two rows from 2026-05-01"
 }
 
 test "the rates file has just its four columns" {
   expect rates_refusal("") == "1: there is no column \"subsidiary\""
-  expect rates_refusal("subsidiary,from,lending") == "1: there is no column \"borrowing\""
-  expect rates_refusal("{rates_header.trim()},until") == "1: unknown column \"until\""
-  expect rates_refusal("{rates_header.trim()},From") == "1: there is more than one column \"from\""
+  expect rates_refusal("subsidiary,from,lending\n") == "1: there is no column \"borrowing\""
+  expect rates_refusal("{rates_header.trim()},until\n") == "1: unknown column \"until\""
+  expect rates_refusal("{rates_header.trim()},From\n")
+    == "1: there is more than one column \"from\""
 }
 
 test "a damaged rates file is read or refused, without a panic" (position: u16, new_byte: u8?) {

@@ -7,6 +7,7 @@ const balances = """
   subsidiary,name,contact,opening,closing
   DE01,Alpha GmbH,ann@alpha.example,10000.00,-1.00
   FR01,Bêta SA,bob@beta.example,-20000.00,
+
   """
 
 // With no closing balances, nothing but the reading of the sweep file can stop a wrong statement.
@@ -14,12 +15,14 @@ const unbooked_balances = """
   subsidiary,name,contact,opening
   DE01,Alpha GmbH,ann@alpha.example,10000.00
   FR01,Beta SA,bob@beta.example,-20000.00
+
   """
 
 const sweeps = """
   subsidiary,date,amount
   DE01,2027-02-10,-15000.00
   DE01,2027-02-20,5000.00
+
   """
 
 const usual_rates = "--lending-rate 3.6% --borrowing-rate 7.2%"
@@ -85,7 +88,7 @@ test "a statement that doesn't reconcile is held back, with the reason" with sce
     ("DE01,2027-02-01,92233720368547758.07", "a figure is too large to work out"),
   )
   with_tool(() => {
-    write_file("s.csv", "{sweeps}\n{row}")
+    write_file("s.csv", "{sweeps}{row}\n")
     expect run_tool() == CommandResult {
       exit_code: 1,
       stdout: "held    DE01: {reason}\nmailed  {beta_summary}\n"
@@ -119,7 +122,7 @@ test "a bad rate or day count is refused" with scenarios {
 
 test "a mistake in a file stops the whole run" with scenarios {
   with_tool(() => {
-    write_file("s.csv", "{sweeps}\nFR1,2027-02-03,1")
+    write_file("s.csv", "{sweeps}FR1,2027-02-03,1\n")
     expect run_tool() == CommandResult {
       exit_code: 2,
       stderr: "pool-statements: s.csv, line 4: subsidiary \"FR1\" isn't in the balances file\n",
@@ -138,10 +141,12 @@ test "a sweep in yen stops a run in euros" with scenarios {
     write_file("b.csv", unbooked_balances)
     write_file(
       "s.csv",
+
       """
         subsidiary,date,amount,currency
         DE01,2027-02-10,-15000.00,EUR
         FR01,2027-02-10,3000000,JPY
+
         """,
     )
     expect run_tool(each("", "--dry-run", "--only DE01")) == CommandResult {
@@ -244,7 +249,7 @@ test "whatever the relay does, the list is true and a held statement stays held"
     (:stall, 3, "unsure", "0 mailed, 1 held back, 0 unsent, 2 unsure"),
   )
   with_tool(() => {
-    write_file("b.csv", "{balances}\nIT01,Gamma,gia@gamma.example,0,0.01")
+    write_file("b.csv", "{balances}IT01,Gamma,gia@gamma.example,0,0.01\n")
     _ = mail_relay_address("smtp")
     set_peer("smtp", behavior)
     result = run_tool()
@@ -270,7 +275,7 @@ test "half a login, or a login without TLS, is refused" with scenarios {
 
 test "once a held statement is mended, --only mails it and no others again" with scenarios {
   with_tool(() => {
-    write_file("s.csv", "{sweeps}\nDE01,2027-02-20,5000.00")
+    write_file("s.csv", "{sweeps}DE01,2027-02-20,5000.00\n")
     expect run_tool().exit_code == 1
     expect run_tool("--only DE01").exit_code == 1
     expect mails_to("ann@alpha.example") == 0
@@ -322,7 +327,7 @@ test "mailing stops when the list can't be written" with scenarios {
   })
 }
 
-const three_balances = "{unbooked_balances}\nIT01,Gamma SpA,gia@gamma.example,18000.00"
+const three_balances = "{unbooked_balances}IT01,Gamma SpA,gia@gamma.example,18000.00\n"
 const rates_header = "subsidiary,from,lending,borrowing\n"
 const from_file = "--rates r.csv"
 
@@ -333,6 +338,7 @@ const group_rates = """
   FR01,2027-01-01,pool,pool+1.8%
   IT01,2027-02-08,2%,9%
   IT01,2027-02-22,pool,pool
+
   """
 
 fn write_files(balances_text: Str, sweeps_text: Str, rates_text: Str) {
@@ -348,6 +354,7 @@ test "a cut in mid-month reconciles with books that have it, and no others" with
         subsidiary,name,contact,opening,closing
         DE01,Alpha GmbH,ann@alpha.example,20000000.00,20053194.56
         FR01,Beta SA,bob@beta.example,20000000.00,20055972.36
+
         """,
       "subsidiary,date,amount\n",
       "{rates_header},2027-01-01,3.25%,4.25%\n,2027-01-12,3.00%,4.00%\n",
@@ -418,6 +425,7 @@ test "a margin is added before the day's interest is rounded" with scenarios {
         DE01,Alpha GmbH,ann@alpha.example,100.00
         FR01,Beta SA,bob@beta.example,100.00
         IT01,Gamma SpA,gia@gamma.example,-100.00
+
         """,
       "subsidiary,date,amount\n",
       "{rates_header},2027-02-01,1.8%,3.6%\n"
@@ -483,6 +491,7 @@ const south = """
   Date,Memo,Amount,Currency,Subsidiary
   2027-02-20,"top-up, week 8",5000.00,EUR,DE01
   2027-02-15,,30000.00,eur,FR01
+
   """
 
 const west = "amount,subsidiary,date\n"
@@ -520,7 +529,7 @@ test "several sweep files, one with just its header, go with a rates file" with 
   with_tool(() => {
     write_banks()
     write_file("b.csv", unbooked_balances)
-    write_file("r.csv", group_rates.lines()[..4].join("\n"))
+    write_file("r.csv", group_rates.lines()[..4].join("\n") + "\n")
     expect run_banks("south west north", rates: from_file) == CommandResult {
       stdout: """
         ready   DE01: closing 0.25 (no booked figure), interest 0.25, to ann@alpha.example
