@@ -681,3 +681,26 @@ test "a stray quote isn't blamed on a later row that has a quoted cell" with sce
     expect run_tool() == stopped("s.csv, line 2: there's text after a cell's closing quote")
   })
 }
+
+const cut_short =
+  "the file may be cut short: lines have to end in LF or CR LF, and its last one doesn't"
+
+test "a file that breaks off in its last row stops the run" with scenarios {
+  (name, text) = each(
+    (
+      "b.csv",
+      "subsidiary,name,opening,closing,contact\nFR01,Beta SA,-20000.00,,bob@beta.example\n"
+        + "DE01,Alpha GmbH,10000.00,10028.00,ann@alpha.exa",
+    ),
+    ("south.csv", "subsidiary,date,amount\r\nDE01,2027-02-20,5000.00\r\nDE01,2027-02-10,-150"),
+    ("r.csv", "{rates_header},2027-01-01,3.6%,7.2%\nFR01,2027-01-01,pool,pool"),
+  )
+  with_tool(() => {
+    write_files(unbooked_balances, sweeps, "{rates_header},2027-01-01,3.6%,7.2%\n")
+    write_banks()
+    write_file(name, text)
+    expect run_banks("north south", each("", "--dry-run"), from_file)
+      == stopped("{name}, line 3: {cut_short}")
+    expect mails_in_all() == 0
+  })
+}
