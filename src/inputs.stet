@@ -187,6 +187,9 @@ spec fn is_one_line(cells: [List<u8>]) -> Bool {
   every text in cells { not text.has('\n') and not text.has('\r') }
 }
 
+// Whether the file could be the start of a longer one, which has more on the same line.
+pub spec fn ends_mid_line(file: [u8]) -> Bool { file.size > 0 and file[file.size - 1] != '\n' }
+
 pub spec fn are_balances_in(loans: Loans, balances: [u8]) -> Bool {
   rows = rows_in(balances)
   loans.size == rows.size
@@ -212,6 +215,7 @@ spec fn is_open(reader: csv.Reader) -> Bool {
 }
 
 pub fn read_balances(text: Str) -> Loans {
+  claim if ends_mid_line(text) { fails }
   claim if succeeds { are_loans_in(result, text, []) }
   claim if succeeds {
     every id, loan in result { loan.id == id and loan.sweeps.is_empty() }
@@ -254,6 +258,7 @@ pub fn read_balances(text: Str) -> Loans {
 
 // Returns whether the file has any sweeps.
 pub fn add_sweeps(edit loans: Loans, text: Str, currency: Str) -> Bool {
+  claim if ends_mid_line(text) { fails }
   claim if succeeds { result == not rows_in(text).is_empty() }
   claim if succeeds { are_sweeps_in(currency, text) and are_rows_lines(text) }
   claim loans.keys() == (old loans).keys()
@@ -313,6 +318,7 @@ pub fn add_sweeps(edit loans: Loans, text: Str, currency: Str) -> Bool {
 }
 
 pub fn read_rates(text: Str, loans: Loans) -> List<Change> {
+  claim if ends_mid_line(text) { fails }
   claim if succeeds { are_changes_in(result, text) and are_rows_lines(text) }
   claim if succeeds { are_unambiguous(result) }
   claim if succeeds {

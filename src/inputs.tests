@@ -516,3 +516,25 @@ test "whatever is wrong with one row, the message gives the line on which it beg
     }
   }
 }
+
+test "no row that broke off is read, and the message gives the line on which it begins" (
+  above: Layouts,
+  layout: Layout,
+) {
+  for kind in FileKind.all {
+    before = kind.rows(0, above) + layout.gap()
+    row = kind.row(above.size, layout) + layout.line_end()
+    for size in 1..row.size {
+      kept = row.slice(0, size) else continue
+
+      // After a line break in a cell, the file does end in LF, but its quote is still open.
+      reason = if kept.ends_with("\n") {
+        "a quote isn't closed"
+      } else {
+        "the file may be cut short"
+      }
+
+      expect kind.refusal("{before}{kept}").starts_with("{before.count("\n") + 1}: {reason}")
+    }
+  }
+}

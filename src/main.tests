@@ -704,3 +704,31 @@ test "a file that breaks off in its last row stops the run" with scenarios {
     expect mails_in_all() == 0
   })
 }
+
+test "a file that's cut at any byte inside a line is reported as cut short" with scenarios {
+  (name, whole) = each(
+    ("b.csv", balances),
+    ("s.csv", "\u{feff}subsidiary,date,memo,amount\r\nDE01,2027-02-10,\"5 €, 💶\",-15000.00\r\n"),
+    ("r.csv", "{rates_header},2027-01-01,3.6%,7.2%\n\u{a0},2027-02-15,1.8%,5.4%\n"),
+  )
+  with_tool(() => {
+    write_files(three_balances, sweeps, group_rates)
+    for size in 1..whole.size {
+      kept = whole.bytes[..size]
+      if kept.ends_with("\n") { continue }
+
+      write_file(name, kept)
+      line = kept.count(byte => byte == '\n') + 1
+      expect run_tool(rates: from_file) == stopped("{name}, line {line}: {cut_short}")
+    }
+
+    expect mails_in_all() == 0
+  })
+}
+
+test "a file in another encoding isn't taken for one that's cut short" with scenarios {
+  with_tool(() => {
+    write_file("s.csv", concat(["subsidiary,date,amount,memo\nDE01,2027-02-10,1,", [0xe9], "\n"]))
+    expect run_tool() == stopped("s.csv: it isn't UTF-8 text")
+  })
+}
