@@ -22,6 +22,7 @@
 15. My statement has my sweeps from every bank, whatever order the files are given in.
 16. A mistake in any bank's file stops the run before anyone is mailed.
 17. A message's line is the one on which the faulty row begins.
+18. No row that broke off partway reaches my statement, or decides where it's mailed.
 
 ## Other rules
 - A statement reconciles against the booked closing balance, which is optional. A statement without one is mailed, and listed with "no booked figure".
@@ -42,6 +43,7 @@
 - A row that can't be read, a subsidiary that's listed twice or a sweep for an unknown one stops the run before anything is mailed, even with `--only`.
 - Two identical sweep rows both count, in one file or in two, since a subsidiary may have several bank accounts.
 - Files are UTF-8 with commas. Columns come in any order and any case, cells are trimmed, and empty rows are skipped.
+- A file whose last line has no LF or CR LF is refused as perhaps cut short, even if that line is whole or blank, or breaks off inside a character. That's reported before any mistake in its header or its rows.
 - No cell of a sweep file has several lines. A line break is an LF or a CR, and counts even at a cell's edge, or in a row that's otherwise empty.
 - In the balances file, a line break at a cell's edge is trimmed, unless the cell also has as many commas as a whole row. Then a quote may be stray, and the file is refused.
 - A sweep or `--only` has to spell a subsidiary's id exactly. Two ids in the balances file that differ only in case, extra spaces or invisible characters count as one that's listed twice.

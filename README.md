@@ -22,6 +22,8 @@ sweeps.csv has any number of rows, in any order. A positive amount went from the
 - No cell may have a line break, not even a memo or a heading, since nobody can tell that from two stray quotes that swallow the sweeps between them. The run stops, and gives the line on which the row begins. A quoted cell on one line may hold commas and doubled quotes.
 - Write amounts without thousands separators. An unquoted `1,500.00`, in a row that also leaves out its last column, looks just like a good row, and is read as 1.00. Only a booked closing balance would show that.
 
+In every file, the last line has to end in LF or CR LF like the others. If it doesn't, the file may be cut short, so the run stops. **A cut between two rows isn't noticed.**
+
 Try the month first:
 
     tmp/main --month 2027-02 --balances balances.csv --sweeps sweeps.csv \

@@ -17,6 +17,7 @@ const balance_columns: List<Text> = ["subsidiary", "name", "contact", "opening"]
 const sweep_columns: List<Text> = ["subsidiary", "date", "amount"]
 const rate_columns: List<Text> = ["subsidiary", "from", "lending", "borrowing"]
 const stray_quote_message = "a cell has a line break, so a quote may be stray"
+const line_ends_message = "lines have to end in LF or CR LF"
 
 // A file's rows below its header. csv.named_reader won't do, since it fails on an empty row of
 // another width, and takes one for the header if it comes first.
@@ -380,6 +381,7 @@ fn read_change(rows: Rows, loans: Loans) -> Change {
 // The header has to name each required column once, and may name an optional one once.
 fn open(text: Str, required: [Text], optional: [Text], allows_line_breaks: Bool) -> Rows {
   require not required.is_empty()
+  claim if ends_mid_line(text) { fails }
   claim if succeeds { is_open(result.reader) and ahead(result) == rows_in(text) }
   claim if succeeds {
     every column in optional { current(result).names.count(name => name == column) <= 1 }
@@ -388,6 +390,8 @@ fn open(text: Str, required: [Text], optional: [Text], allows_line_breaks: Bool)
   claim if succeeds and not allows_line_breaks {
     not result.allows_line_breaks and are_rows_lines(text) == is_unbroken(result.reader.remaining())
   }
+
+  if not text.is_empty() and not text.ends_with("\n") { fail cut_short(text) }
 
   var reader = csv.reader(text, ',')
   names = if next_filled(edit reader, allows_line_breaks) {
@@ -418,6 +422,28 @@ fn open(text: Str, required: [Text], optional: [Text], allows_line_breaks: Bool)
   }
 
   rows
+}
+
+// The mistake in a file whose last line has no line end.
+pub fn cut_short(text: Str) -> Mistake {
+  Mistake {
+    line: start_of_last_row(text),
+    message: "the file may be cut short: {line_ends_message}, and its last one doesn't",
+  }
+}
+
+// It's above the last line if one of the row's cells has a line break.
+fn start_of_last_row(text: Str) -> Int {
+  last_line = text.count("\n") + 1
+  var reader = csv.reader(text, ',')
+  loop {
+    has_row = reader.next() catch e {
+      is_last_row = e.kind is :unclosed_quote or e.line == last_line
+      return if is_last_row { reader.line } else { last_line }
+    }
+
+    if not has_row { return reader.line }
+  }
 }
 
 fn refuse_other_columns(rows: Rows, known: [Text]) {

@@ -538,3 +538,9 @@ test "no row that broke off is read, and the message gives the line on which it 
     }
   }
 }
+
+test "a file that's cut short is reported as that, whatever is wrong further up" {
+  row = each("DE01,2027-02-30,1,", "DE01,2027-02-01,1,5\" disk")
+  expect refusal("{header}{alpha_row}", "subsidiary,date,amount,memo\n{row}\nDE01,2027-02-01,1,")
+    .starts_with("3: the file may be cut short")
+}

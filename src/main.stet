@@ -213,17 +213,21 @@ fn read_login(options: Options) -> Login? {
   }
 }
 
+// Whether these are all the bytes that a read of the file gave, and no line of them broke off.
+spec fn was_read_as(file: cli.File, text: [u8]) -> Bool {
+  (any io.read(path, _) returned found { path == file.path() and found == text })
+    and not inputs.ends_mid_line(text)
+}
+
 // Whether the file was read as this text, which keeps the rules of a sweep file.
 spec fn is_sweep_file(file: cli.File, text: [u8], currency: [u8]) -> Bool {
-  (any io.read_text(path, _) returned found { path == file.path() and found == text })
-    and inputs.are_sweeps_in(currency, text)
-    and inputs.are_rows_lines(text)
+  was_read_as(file, text) and inputs.are_sweeps_in(currency, text) and inputs.are_rows_lines(text)
 }
 
 fn read_loans(options: Options) -> Loans {
   claim if succeeds {
-    any io.read_text(path, _) returned balances {
-      path == options.balances.path() and any texts: List<List<u8>> {
+    any io.read(_, _) returned balances {
+      was_read_as(options.balances, balances) and any texts: List<List<u8>> {
         texts.size == options.sweeps.size
           and (every at, file in options.sweeps {
             is_sweep_file(file, texts[at], options.currency)
@@ -244,8 +248,8 @@ fn read_loans(options: Options) -> Loans {
       is_sweep_file(options.sweeps[earlier], done[earlier], options.currency)
     }
 
-    invariant any io.read_text(path, _) returned balances {
-      path == options.balances.path() and inputs.are_loans_in(loans, balances, done)
+    invariant any io.read(_, _) returned balances {
+      was_read_as(options.balances, balances) and inputs.are_loans_in(loans, balances, done)
     }
 
     identity = identify(file)
@@ -268,7 +272,7 @@ fn read_loans(options: Options) -> Loans {
 
 // It's the same by any path or link. It's none for a missing file, which reading then reports.
 fn identify(file: cli.File) -> FileIdentity? {
-  stat = io.stat(file.path()) catch e { fail BadInput { message: "{e.unquoted()}" } }
+  stat = io.stat(file.path()) catch e { fail unreadable(e) }
   stat.map(found => FileIdentity { device: found.device, inode: found.inode })
 }
 
@@ -276,8 +280,8 @@ fn read_schedule(options: Options, loans: Loans) -> Schedule {
   claim if succeeds { has_pool_rates(result, options.month.first_day()) }
   claim if succeeds { result.days_in_year == options.day_count }
   claim if succeeds and options.rates is some(file) {
-    any io.read_text(path, _) returned text {
-      path == file.path()
+    any io.read(_, _) returned text {
+      was_read_as(file, text)
         and inputs.are_changes_in(result.changes, text)
         and inputs.are_rows_lines(text)
     }
@@ -314,10 +318,23 @@ spec fn has_given_rates(schedule: Schedule, options: Options) -> Bool {
 }
 
 fn read_file<T: Owned>(file: cli.File, parse: fn(Str) -> T fails Mistake) -> T {
-  text = io.read_text(file.path()) catch e { fail BadInput { message: "{e.unquoted()}" } }
-  parse(text) catch e {
-    fail BadInput { message: "{file.text()}, line {e.line}: {e.message}" }
+  bytes = io.read(file.path()) catch e { fail unreadable(e) }
+  text = bytes.utf8() else {
+    // A cut may fall inside a character.
+    if bytes.trim_partial_char().utf8() is none {
+      fail unreadable(io.error(file.path(), :not_utf8))
+    }
+
+    fail mistake_in(file, inputs.cut_short(bytes.utf8_lossy()))
   }
+
+  parse(text) catch e { fail mistake_in(file, e) }
+}
+
+fn unreadable(error: io.Error) -> BadInput { BadInput { message: "{error.unquoted()}" } }
+
+fn mistake_in(file: cli.File, mistake: Mistake) -> BadInput {
+  BadInput { message: "{file.text()}, line {mistake.line}: {mistake.message}" }
 }
 
 // With no ids, selects every loan.
