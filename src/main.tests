@@ -732,3 +732,19 @@ test "a file in another encoding isn't taken for one that's cut short" with scen
     expect run_tool() == stopped("s.csv: it isn't UTF-8 text")
   })
 }
+
+test "a heading that only looks like currency stops the run" with scenarios {
+  text = each(
+    "subsidiary,date,amount,Currency\u{a0}\nDE01,2027-02-28,1000000,JPY\n",
+    "subsidiary,date,amount,\u{200b}currency\nDE01,2027-02-28,1000000,JPY\n",
+    "\u{feff}\u{feff}currency,subsidiary,date,amount\nJPY,DE01,2027-02-28,1000000\n",
+  )
+  with_tool(() => {
+    write_file("b.csv", unbooked_balances)
+    write_file("s.csv", text)
+    expect run_tool(each("", "--dry-run")) == stopped(
+      "s.csv, line 1: a heading has a no-break space or an invisible character, so retype currency"
+    )
+    expect mails_in_all() == 0
+  })
+}
