@@ -544,3 +544,46 @@ test "a file that's cut short is reported as that, whatever is wrong further up"
   expect refusal("{header}{alpha_row}", "subsidiary,date,amount,memo\n{row}\nDE01,2027-02-01,1,")
     .starts_with("3: the file may be cut short")
 }
+
+table Hidden     | text: Str {
+  no_break       | "\u{a0}"
+  figure_space   | "\u{2007}"
+  narrow_space   | "\u{202f}"
+  hair_space     | "\u{200a}"
+  zero_width     | "\u{200b}"
+  word_joiner    | "\u{2060}"
+  order_mark     | "\u{feff}"
+  soft_hyphen    | "\u{ad}"
+  direction_mark | "\u{200e}"
+  selector       | "\u{fe0f}"
+  filler         | "\u{3164}"
+  tag            | "\u{e0041}"
+  anchor         | "\u{fff9}"
+  blank_braille  | "\u{2800}"
+  null           | "\u{0}"
+  delete         | "\u{7f}"
+  next_line      | "\u{85}"
+}
+
+type Insertions = List<(u8, Hidden)> where 1 <= it.size <= 4
+
+fn with_hidden(heading: Str, insertions: Insertions) -> Text {
+  var parts = heading.char_list().map(char => "{char}")
+  for (at, hidden) in insertions { parts.insert(Int(at) % (parts.size + 1), "{hidden.text}") }
+  parts.join("")
+}
+
+test "no column is ignored if its heading looks like currency" (insertions: Insertions) {
+  // A blank line comes first, so the header is on line 2.
+  sweeps_with = each("\nsubsidiary,date,amount,#\n", "\n#,currency,subsidiary,date,amount\n")
+  for heading in ["currency", "CURRENCY", " Currency "] {
+    text = sweeps_with.replace("#", with_hidden(heading, insertions))
+    message = refusal("{header}{alpha_row}", text)
+    expect message.starts_with("2: ") and message.ends_with("retype currency")
+  }
+
+  for heading in ["ccy", "", "cur rency", "currency 2", "currencies", "cürrency", "currency*"] {
+    text = sweeps_with.replace("#", with_hidden(heading, insertions))
+    expect refusal("{header}{alpha_row}", text) == "accepted"
+  }
+}
