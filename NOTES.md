@@ -14,7 +14,7 @@
 7. The analyst is never told that a statement was mailed unless the relay took it, or that it wasn't if it may have been.
 8. If my loan reconciles, it isn't held back, and my mail has its figures, on the month and the rates that the analyst gave.
 9. In one run, I'm listed once and mailed at most once.
-10. A sweep whose `currency` cell names another currency never reaches anyone's statement.
+10. A sweep whose `currency` cell names another currency never reaches anyone's statement, even if that heading has characters that I can't see.
 11. If a sweep file is accepted, each line below its header that isn't an empty row is exactly one sweep, on the loan that it names.
 12. Each day of my statement uses the rates in force for me on that day, whatever the order of the rows.
 13. My mail and sheet show just the rates that were in force for me, against the right days.
@@ -48,6 +48,7 @@
 - In the balances file, a line break at a cell's edge is trimmed, unless the cell also has as many commas as a whole row. Then a quote may be stray, and the file is refused.
 - A sweep or `--only` has to spell a subsidiary's id exactly. Two ids in the balances file that differ only in case, extra spaces or invisible characters count as one that's listed twice.
 - A sweep file may have columns besides `subsidiary`, `date`, `amount` and `currency`, which are ignored. The balances file may not, so that a misspelled `closing` is noticed. A file is refused if a column that's read comes twice, or a row that isn't empty is wider or narrower than the header.
+- In a heading that only looks like `currency`, the invisible characters may be anywhere. They include control characters, and every space but the plain one.
 - An amount has no thousands separators, no exponent and no fraction of a cent. Dates are written as 2027-02-10.
 - An amount from 1 to 999 with three decimals, such as `15.000`, is refused, since its point may mark thousands.
 - A rate needs its % sign, has up to four decimals and may be negative.

@@ -18,7 +18,7 @@ sweeps.csv has any number of rows, in any order. A positive amount went from the
     DE01,2027-02-10,-15000.00
     DE01,2027-02-20,5000.00
 
-- It may have one `currency` column. Each of its cells has to be blank or the run's `--currency`, in any case, or the run stops. Nothing is converted. **Any other heading, such as `ccy`, is ignored,** so rename that column to have it checked.
+- It may have one `currency` column. Each of its cells has to be blank or the run's `--currency`, in any case, or the run stops. Nothing is converted. **A heading that looks different, such as `ccy`, is ignored,** so rename that column to have it checked. One that differs from `currency` only by no-break spaces or invisible characters stops the run, so retype it.
 - No cell may have a line break, not even a memo or a heading, since nobody can tell that from two stray quotes that swallow the sweeps between them. The run stops, and gives the line on which the row begins. A quoted cell on one line may hold commas and doubled quotes.
 - Write amounts without thousands separators. An unquoted `1,500.00`, in a row that also leaves out its last column, looks just like a good row, and is read as 1.00. Only a booked closing balance would show that.
 
@@ -95,7 +95,7 @@ A row is what the CSV library reads as one, and a line break is an LF or a CR. *
 - Each row below a sweep file's header becomes one sweep, with its date and amount, on the loan that it names. Only empty rows are skipped. That a file can't be given twice is only tested.
 - The order of the sweep files changes neither which sweeps a subsidiary has, nor its figures, nor whether it reconciles.
 - No cell of a sweep file or the rates file has a line break, in the header or in any other row.
-- A sweep has at most one cell under the heading `currency`, and it's blank or the run's currency. A heading with an invisible character in it, such as a no-break space, is another heading, and isn't checked.
+- A sweep has at most one cell under the heading `currency`, and it's blank or the run's currency. Refusing a heading that only looks like `currency` is only tested.
 - With `--rates`, every row of that file is taken, with its subsidiary, date and rates, and no rates come from anywhere else. No two rows disagree about one subsidiary, or the pool, on one date. A pool row is in force on the month's first day.
 
 **The rates:**

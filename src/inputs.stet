@@ -18,6 +18,7 @@ const sweep_columns: List<Text> = ["subsidiary", "date", "amount"]
 const rate_columns: List<Text> = ["subsidiary", "from", "lending", "borrowing"]
 const stray_quote_message = "a cell has a line break, so a quote may be stray"
 const line_ends_message = "lines have to end in LF or CR LF"
+const blank_braille: Char = '\u{2800}'
 
 // A file's rows below its header. csv.named_reader won't do, since it fails on an empty row of
 // another width, and takes one for the header if it comes first.
@@ -286,6 +287,8 @@ pub fn add_sweeps(edit loans: Loans, text: Str, currency: Str) -> Bool {
   }
 
   var rows = open(text, sweep_columns, optional: ["currency"], allows_line_breaks: false)
+  refuse_lookalike(rows, "currency")
+
   var has_sweeps = false
   spec var done: List<Row> = []
   while next_row(edit rows) {
@@ -450,6 +453,33 @@ fn refuse_other_columns(rows: Rows, known: [Text]) {
   if rows.names.first_where(name => not known.has(name)) is some(unknown) {
     fail mistake(rows, "unknown column \"{unknown}\"")
   }
+}
+
+// Its column would be ignored, and the analyst couldn't see why.
+fn refuse_lookalike(rows: Rows, column: Str) {
+  if rows.names.any(name => name != column and without_unseen(name).trim() == column) {
+    fail mistake(
+      rows,
+      "a heading has a no-break space or an invisible character, so retype {column}",
+    )
+  }
+}
+
+fn without_unseen(text: Str) -> Text {
+  var seen = ""
+  for char in text.chars {
+    if not is_unseen(char) { seen.push_char(char) }
+  }
+
+  seen
+}
+
+// Whether it leaves no mark, and isn't a plain space.
+fn is_unseen(char: Char) -> Bool {
+  (char.is_space() and char != ' ')
+    or unicode.is_default_ignorable(char)
+    or unicode.category(char) is :control | :format
+    or char == blank_braille
 }
 
 fn next_row(edit rows: Rows) -> Bool {
