@@ -748,3 +748,21 @@ test "a heading that only looks like currency stops the run" with scenarios {
     expect mails_in_all() == 0
   })
 }
+
+const run_together =
+  "reads as a date or an amount, so it may belong to a row: " + "lines have to end in LF or CR LF"
+
+test "a bank's file whose lines end in another character stops the run" with scenarios {
+  separator = each("\u{85}", "\u{2028}", "\u{c}", "~")
+  (last, message) =
+    each<(Str, Text)>(("\n", "heading \"2027-02-10\" {run_together}"), (separator, cut_short))
+  with_tool(() => {
+    write_file("b.csv", unbooked_balances)
+    write_banks(
+      south_text: "subsidiary,date,amount,memo{separator}DE01,2027-02-10,-15000.00,night{separator}"
+        + "DE01,2027-02-20,5000.00,night{last}"
+    )
+    expect run_banks("north south", "") == stopped("south.csv, line 1: {message}")
+    expect mails_in_all() == 0
+  })
+}
