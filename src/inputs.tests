@@ -587,3 +587,50 @@ test "no column is ignored if its heading looks like currency" (insertions: Inse
     expect refusal("{header}{alpha_row}", text) == "accepted"
   }
 }
+
+type Sweeps = List<Money> where 1 <= it.size <= 4
+type Swaps = List<(u8, u8)> where it.size <= 6
+
+test "whatever separates a file's lines, each sweep is read or the file is refused" (
+  drawn: Char,
+  amounts: Sweeps,
+  swaps: Swaps,
+) {
+  var columns: List<Text> = ["subsidiary", "date", "amount", "currency", "memo"]
+  for (a, b) in swaps { columns.swap(a % 5, b % 5) }
+
+  var lines: List<Text> = [columns.join(",")]
+  for money in amounts {
+    lines.push(
+      columns.join(",")
+        .replace("subsidiary", "DE01")
+        .replace("date", "2027-02-01")
+        .replace("amount", "{money}")
+        .replace("currency", "EUR")
+    )
+  }
+
+  for separator in ["\n", "\r\n", "\r", "\u{85}", "\u{2028}", "\u{1e}", "~", " ", "", "{drawn}"] {
+    for last in ["", "\n", "{separator}", "{separator}\n"] {
+      text = "\n{lines.join(separator)}{last}"
+      loans = read_both("{header}{alpha_row}", text) catch e {
+        expect not separator.ends_with("\n") or last.is_empty()
+        if separator.ends_with("\n") or separator.has('"') or separator.has('\r') { continue }
+
+        expect e.line == 2 and e.message.contains("lines have to end in LF")
+        continue
+      }
+
+      expect loans.values()[0].sweeps == amounts.map(money => sweep("2027-02-01", money))
+    }
+  }
+}
+
+test "a memo may hold what others use as a line end, and its heading may hold a number" {
+  mark = each("\u{85}", "\u{2028}", "\u{c}", "~")
+  loans = read_both(
+    "{header}{alpha_row}",
+    "subsidiary,date,amount,memo{mark}2,as of 2027-02-28\nDE01,2027-02-01,1,a{mark}b{mark},7\n",
+  )
+  expect loans.values()[0].sweeps == [sweep("2027-02-01", 1)]
+}
