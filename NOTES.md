@@ -49,6 +49,7 @@
 - A sweep or `--only` has to spell a subsidiary's id exactly. Two ids in the balances file that differ only in case, extra spaces or invisible characters count as one that's listed twice.
 - A sweep file may have columns besides `subsidiary`, `date`, `amount` and `currency`, which are ignored. The balances file may not, so that a misspelled `closing` is noticed. A file is refused if a column that's read comes twice, or a row that isn't empty is wider or narrower than the header.
 - In a heading that only looks like `currency`, the invisible characters may be anywhere. They include control characters, and every space but the plain one.
+- A sweep file is refused if a heading reads as a date or an amount, even a plain number such as `2027`. If a column is missing too, as when there's no header, the message says both.
 - An amount has no thousands separators, no exponent and no fraction of a cent. Dates are written as 2027-02-10.
 - An amount from 1 to 999 with three decimals, such as `15.000`, is refused, since its point may mark thousands.
 - A rate needs its % sign, has up to four decimals and may be negative.

@@ -20,6 +20,7 @@ sweeps.csv has any number of rows, in any order. A positive amount went from the
 
 - It may have one `currency` column. Each of its cells has to be blank or the run's `--currency`, in any case, or the run stops. Nothing is converted. **A heading that looks different, such as `ccy`, is ignored,** so rename that column to have it checked. One that differs from `currency` only by no-break spaces or invisible characters stops the run, so retype it.
 - No cell may have a line break, not even a memo or a heading, since nobody can tell that from two stray quotes that swallow the sweeps between them. The run stops, and gives the line on which the row begins. A quoted cell on one line may hold commas and doubled quotes.
+- Lines have to end in LF or CR LF. With any other character, such as a mainframe's U+0085, the rows would pass for part of the header, so a heading that reads as a date or an amount stops the run. A memo may hold such characters.
 - Write amounts without thousands separators. An unquoted `1,500.00`, in a row that also leaves out its last column, looks just like a good row, and is read as 1.00. Only a booked closing balance would show that.
 
 In every file, the last line has to end in LF or CR LF like the others. If it doesn't, the file may be cut short, so the run stops. **A cut between two rows isn't noticed.**
@@ -87,7 +88,7 @@ The sheet gives each day's rate as it was used, margin included. If a subsidiary
 ## What's proved
 These hold for every input, starting from the options as they were read and the text of the files. They don't show that a file is complete, or rule out a crash.
 
-A row is what the CSV library reads as one, and a line break is an LF or a CR. **A sweep file whose lines end in any other character can pass for a header with no sweeps** (see REVIEWS.md).
+A row is what the CSV library reads as one, and a line break is an LF or a CR. Refusing a sweep file whose lines end in any other character is only tested.
 
 **The files,** if they're accepted:
 - Each row of the balances file becomes one loan, with that row's name, contact and figures.

@@ -286,7 +286,13 @@ pub fn add_sweeps(edit loans: Loans, text: Str, currency: Str) -> Bool {
     }
   }
 
-  var rows = open(text, sweep_columns, optional: ["currency"], allows_line_breaks: false)
+  var rows = open(
+    text,
+    sweep_columns,
+    optional: ["currency"],
+    allows_line_breaks: false,
+    ignores_others: true,
+  )
   refuse_lookalike(rows, "currency")
 
   var has_sweeps = false
@@ -382,7 +388,13 @@ fn read_change(rows: Rows, loans: Loans) -> Change {
 }
 
 // The header has to name each required column once, and may name an optional one once.
-fn open(text: Str, required: [Text], optional: [Text], allows_line_breaks: Bool) -> Rows {
+fn open(
+  text: Str,
+  required: [Text],
+  optional: [Text],
+  allows_line_breaks: Bool,
+  ignores_others: Bool = false,
+) -> Rows {
   require not required.is_empty()
   claim if ends_mid_line(text) { fails }
   claim if succeeds { is_open(result.reader) and ahead(result) == rows_in(text) }
@@ -414,9 +426,20 @@ fn open(text: Str, required: [Text], optional: [Text], allows_line_breaks: Bool)
   prove if table.size > 0 { ahead(rows) == rows_in(text) }
   prove if table.size == 0 { rows.names.is_empty() }
 
+  var faults = List<Text>()
   if required.first_where(name => not rows.names.has(name)) is some(missing) {
-    fail mistake(rows, "there is no column \"{missing}\"")
+    faults.push("there is no column \"{missing}\"")
   }
+
+  // If its lines end in another character, a whole file can pass for a header with many columns.
+  if ignores_others and rows.names.first_where(name => is_date_or_amount(name)) is some(value) {
+    faults.push(
+      "heading \"{value}\" reads as a date or an amount, so it may belong to a row: "
+        + line_ends_message
+    )
+  }
+
+  if not faults.is_empty() { fail mistake(rows, faults.join(", and ")) }
 
   for column in required + optional {
     if rows.names.count(name => name == column) > 1 {
@@ -425,6 +448,10 @@ fn open(text: Str, required: [Text], optional: [Text], allows_line_breaks: Bool)
   }
 
   rows
+}
+
+fn is_date_or_amount(text: Str) -> Bool {
+  Date.read(text) is not none or Money.read(text) is not none
 }
 
 // The mistake in a file whose last line has no line end.

@@ -617,7 +617,11 @@ test "whatever separates a file's lines, each sweep is read or the file is refus
         expect not separator.ends_with("\n") or last.is_empty()
         if separator.ends_with("\n") or separator.has('"') or separator.has('\r') { continue }
 
-        expect e.line == 2 and e.message.contains("lines have to end in LF")
+        // At the two ends of a line, a date and an amount run into each other, and read as neither.
+        are_at_ends = [columns[0], columns[4]].sorted() == ["amount", "date"]
+        expect e.line == 2
+        expect e.message.contains("lines have to end in LF")
+          or (are_at_ends and e.message == "there is no column \"{columns[4]}\"")
         continue
       }
 

@@ -579,12 +579,15 @@ test "the held line gives the first sweep outside the month, by file and then by
 }
 
 test "a mistake in any bank's file stops the run, at that file's own line" with scenarios {
-  (text, message) = each(
+  (text, message) = each<(Str, Text)>(
     (
       "subsidiary,date,amount,currency\nDE01,2027-02-20,5000.00,EUR\nFR01,2027-02-15,30000.00,USD\n",
       "line 3: currency \"USD\" isn't the run's currency, EUR",
     ),
-    ("DE01,2027-02-20,5000.00\n", "line 1: there is no column \"subsidiary\""),
+    (
+      "DE01,2027-02-20,5000.00\n",
+      "line 1: there is no column \"subsidiary\", and heading \"2027-02-20\" {run_together}",
+    ),
     ("", "line 1: there is no column \"subsidiary\""),
   )
   banks = each("north south", "north south west", "south north")
