@@ -769,3 +769,14 @@ test "a bank's file whose lines end in another character stops the run" with sce
     expect mails_in_all() == 0
   })
 }
+
+test "a copy of a bank's file stops the run" with scenarios {
+  with_tool(() => {
+    write_file("b.csv", unbooked_balances)
+    write_banks()
+    write_file("copy.csv", north)
+    expect run_banks("north south copy", each("", "--dry-run"))
+      == stopped("copy.csv: already given as north.csv, so its sweeps would count twice")
+    expect mails_in_all() == 0
+  })
+}
