@@ -224,6 +224,15 @@ spec fn is_sweep_file(file: cli.File, text: [u8], currency: [u8]) -> Bool {
   was_read_as(file, text) and inputs.are_sweeps_in(currency, text) and inputs.are_rows_lines(text)
 }
 
+// Whether no text that has sweeps comes twice.
+spec fn has_no_copies(texts: [List<u8>]) -> Bool {
+  every later in 0..texts.size {
+    every earlier in 0..later {
+      texts[earlier] != texts[later] or inputs.rows_in(texts[later]).is_empty()
+    }
+  }
+}
+
 fn read_loans(options: Options) -> Loans {
   claim if succeeds {
     any io.read(_, _) returned balances {
@@ -233,6 +242,7 @@ fn read_loans(options: Options) -> Loans {
             is_sweep_file(file, texts[at], options.currency)
           })
           and inputs.are_loans_in(result, balances, texts)
+          and has_no_copies(texts)
       }
     }
   }

@@ -1,4 +1,5 @@
 // These tests run the real main on a simulated machine.
+import sim
 import server/scenarios {
   Checkpoint, CommandResult, checkpoint, mail_relay_address, run_command, set_peer, write_file,
 }
@@ -778,5 +779,35 @@ test "a copy of a bank's file stops the run" with scenarios {
     expect run_banks("north south copy", each("", "--dry-run"))
       == stopped("copy.csv: already given as north.csv, so its sweeps would count twice")
     expect mails_in_all() == 0
+  })
+}
+
+test "whenever a file is fetched again, it's refused if it's given twice, and no other is"
+    with scenarios {
+  longer = "{north}DE01,2027-02-20,5000.00\n"
+  (before, after) = each<(Str, Str)>((north, north), (north, longer), (north, west), (west, north))
+  last = each("north", "./north", "south")
+  with_tool(() => {
+    write_file("b.csv", unbooked_balances)
+    for operation in 1..=30 {
+      write_banks(after)
+      if_late = run_banks("north west {last}")
+      write_banks(before)
+      if_early = run_banks("north west {last}")
+
+      (result, fetched) = sim.pause_at_file_operation(
+        operation,
+        1m,
+        () => run_banks("north west {last}"),
+        _ => {
+          for name in ["north.csv", "south.csv"] { scenarios.remove_file(name) }
+          write_banks(after)
+        },
+      )
+
+      // It ends just as it would with the files from before, or with those from after.
+      expect result == if_early or result == if_late
+      if operation == 30 { expect fetched is none }  // So no operation was left out.
+    }
   })
 }
