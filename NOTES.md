@@ -1,8 +1,7 @@
 # Notes
 
 ## Open questions about the spec
-- Should one sweep file that's given twice be refused, or read once? Counting its rows twice would break rule 5. For now it stops the run, since the second name may have been meant for another bank's file.
-- Should a copy of a sweep file be noticed too? For now it counts as another bank's, since rows aren't compared. So only a booked closing balance would show that one bank's file was saved under two names.
+None.
 
 ## Rules that must always hold
 1. My closing balance is my opening balance plus my net sweeps plus my interest, to the cent.
@@ -37,7 +36,8 @@
 - If a subsidiary's pair of rates changes within the month, its mail gives each stretch of days with the same pair, in date order, under its dates. That goes for a rate that its balance never used, too.
 - No record is kept between runs, so a second run mails afresh.
 - A run takes one `--sweeps` or more. Each file has its own header and is read by itself, and may have no sweeps. The list, the mail and the sheet don't say which file a sweep came from.
-- A file that has sweeps can't be given twice, even by another path or through a link. That's a mistake in the later of the two.
+- A file that has sweeps can't be given twice, even by another path or through a link, and nor can its exact text. That's a mistake in the later of the two. If the file is replaced during the run, it's enough that it had sweeps either time.
+- Two names are for one file if they were when the run began, or if they lead to the same place when each is read.
 - A run reports just its first mistake. It reads the balances file, then the sweep files in the order given, then the rates file. The message names the file, and counts lines within it.
 - A sweep dated outside the month holds back that subsidiary's statement, and so does a worked-out figure that doesn't fit in 64 bits of cents. Of several such sweeps, the held line gives the first, by the order of the files and then of their lines.
 - A row that can't be read, a subsidiary that's listed twice or a sweep for an unknown one stops the run before anything is mailed, even with `--only`.

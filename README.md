@@ -57,8 +57,8 @@ Without `--dry-run`, each statement that was ready is listed as `mailed`, `unsen
 - Each file has its own header, with its own columns in its own order. A file with just its header is fine.
 - A mistake in any file, or a file that can't be read, stops the run before anything is listed or mailed, even with `--only`. The message names the first such sweep file, and counts lines within it.
 - If a subsidiary has several sweeps outside the month, its held line gives the first, by the order of the files and then of their lines.
-- Giving the same file twice, even by another path or a link, stops the run if the file has any sweeps, since they would count twice.
-- Rows aren't compared with each other, so **a copy of a file counts as another bank's.** Only a booked closing balance would show that, or that a bank's file was left out.
+- Giving the same file twice, even by another path or a link, stops the run if the file has any sweeps, since they would count twice. That holds even if it's replaced during the run. So does giving a copy, with the same text byte for byte.
+- Rows aren't compared with each other, so **two files whose text differs at all both count in full, whatever rows they share.** Only a booked closing balance would show that, or that a bank's file was left out.
 
 ## Rates that change, or differ by subsidiary
 Give `--rates rates.csv` in place of both `--lending-rate` and `--borrowing-rate`. The file has just these four columns, and is otherwise read like a sweep file.

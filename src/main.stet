@@ -18,8 +18,11 @@ const exit_not_mailed: u8 = 3
 
 type BadInput { message: Text }
 type ListLost { message: Text }
-data FileIdentity { device: Int, inode: Int }
 type Tally { mailed: Int = 0, unsent: Int = 0, unsure: Int = 0 }
+
+// Two names are for one file if they share either of these. Replacing a file keeps its real path,
+// and a hard link has the same inode.
+type Identity = real_path(Text) | inode(device: Int, number: Int)
 
 // The only way out to the network is with a Statement, and every Statement reconciles.
 claim never uses network except [mail_statement]
@@ -249,8 +252,14 @@ fn read_loans(options: Options) -> Loans {
 
   claim if succeeds { inputs.are_by_id(result) }
 
+  // These come before any reading, since a replaced file's inode may go to another file.
+  inodes = options.sweeps.map(file => inode_of(file))
+
   var loans = read_file(options.balances, text => inputs.read_balances(text))
-  var counted = Map<FileIdentity?, Text>()
+
+  // Each gives the name of an earlier sweep file.
+  var with_sweeps = Map<Identity, Text>(), without_sweeps = Map<Identity, Text>()
+  var by_text = Map<Text, Text>()
   spec var done: List<List<u8>> = []
   for at, file in options.sweeps {
     invariant inputs.are_by_id(loans) and done.size == at
@@ -262,28 +271,54 @@ fn read_loans(options: Options) -> Loans {
       was_read_as(options.balances, balances) and inputs.are_loans_in(loans, balances, done)
     }
 
-    identity = identify(file)
-    if counted.get(identity) is some(earlier) {
-      fail BadInput {
-        message: "{file.text()}: already given as {earlier}, so its sweeps would count twice",
-      }
+    invariant has_no_copies(done)
+    invariant every text in done {
+      inputs.rows_in(text).is_empty() or any known, _ in by_text { known == text }
     }
 
-    has_sweeps = read_file(file, text => {
-      spec done = done + [text.bytes]
-      inputs.add_sweeps(edit loans, text, options.currency)
-    })
+    identities = [inodes[at], real_path_of(file)].filter_map(identity => identity)
+    refuse_repeat(file, identities, with_sweeps)
 
-    if has_sweeps { counted[identity] = file.text() }
+    text = read_text(file)
+    has_sweeps = inputs.add_sweeps(edit loans, text, options.currency) catch e {
+      fail mistake_in(file, e)
+    }
+
+    spec done = done + [text.bytes]
+
+    if has_sweeps {
+      refuse_repeat(file, identities, without_sweeps)
+      if by_text.get(text) is some(earlier) { fail given_twice(file, earlier) }
+      by_text[text] = file.text()
+    }
+
+    edit names = if has_sweeps { with_sweeps } else { without_sweeps }
+    for identity in identities { names[identity] = file.text() }
   }
 
   loans
 }
 
-// It's the same by any path or link. It's none for a missing file, which reading then reports.
-fn identify(file: cli.File) -> FileIdentity? {
-  stat = io.stat(file.path()) catch e { fail unreadable(e) }
-  stat.map(found => FileIdentity { device: found.device, inode: found.inode })
+// It's none for a file that can't be reached, which reading it then reports in its turn.
+fn inode_of(file: cli.File) -> Identity? {
+  stat = io.stat(file.path()) catch _ { return none }
+  stat.map(found => Identity.inode(found.device, found.inode))
+}
+
+// It's none for such a file too, and for a pipe that has no path.
+fn real_path_of(file: cli.File) -> Identity? {
+  path = io.real_path(file.path()) catch _ { return none }
+  :real_path(path)
+}
+
+fn refuse_repeat(file: cli.File, identities: [Identity], names: Map<Identity, Text>) {
+  for identity in identities {
+    if names.get(identity) is some(earlier) { fail given_twice(file, earlier) }
+  }
+}
+
+fn given_twice(file: cli.File, earlier: Str) -> BadInput {
+  BadInput { message: "{file.text()}: already given as {earlier}, so its sweeps would count twice" }
 }
 
 fn read_schedule(options: Options, loans: Loans) -> Schedule {
@@ -328,17 +363,18 @@ spec fn has_given_rates(schedule: Schedule, options: Options) -> Bool {
 }
 
 fn read_file<T: Owned>(file: cli.File, parse: fn(Str) -> T fails Mistake) -> T {
-  bytes = io.read(file.path()) catch e { fail unreadable(e) }
-  text = bytes.utf8() else {
-    // A cut may fall inside a character.
-    if bytes.trim_partial_char().utf8() is none {
-      fail unreadable(io.error(file.path(), :not_utf8))
-    }
+  parse(read_text(file)) catch Mistake(e) { fail mistake_in(file, e) }
+}
 
+// It's like io.read_text, but a file that breaks off inside a character is reported as cut short.
+fn read_text(file: cli.File) -> Text {
+  bytes = io.read(file.path()) catch e { fail unreadable(e) }
+  whole = bytes.trim_partial_char()
+  if whole.size < bytes.size and whole.utf8() is not none {
     fail mistake_in(file, inputs.cut_short(bytes.utf8_lossy()))
   }
 
-  parse(text) catch e { fail mistake_in(file, e) }
+  bytes.into_text() else fail unreadable(io.error(file.path(), :not_utf8))
 }
 
 fn unreadable(error: io.Error) -> BadInput { BadInput { message: "{error.unquoted()}" } }

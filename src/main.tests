@@ -647,13 +647,36 @@ test "a file that's given twice stops the run, in its turn among the mistakes" w
   })
 }
 
-test "two files may have the same text, and one with no sweeps may come twice" with scenarios {
+test "two files may have the same rows, and one with no sweeps may come twice" with scenarios {
   with_tool(() => {
     half = north.replace("-15000.00", "-7500.00")
-    write_banks(half, half)
+    write_banks(half, each(half.replace("\n", "\r\n"), "{half}\n", "\u{feff}{half}"))
+    write_file("east.csv", west)
     write_file("s.csv", "subsidiary,date,amount\nDE01,2027-02-20,5000.00\n")
-    expect run_banks("west north south s west") == CommandResult {
+    expect run_banks("west north south s west east") == CommandResult {
       stdout: "ready   {alpha_summary}\nready   {beta_summary}\n2 ready, 0 held back\n",
+    }
+  })
+}
+
+test "files with a row in common both count, beside two with the same bare header" with scenarios {
+  with_tool(() => {
+    write_file("b.csv", unbooked_balances)
+    shared_row = "subsidiary,date,amount\nDE01,2027-02-28,100.00\n"
+    write_banks(shared_row, "{shared_row}FR01,2027-02-01,1500.00\n")
+    write_file("east.csv", "subsidiary,date,amount\n")
+    write_file("west.csv", "subsidiary,date,amount\n")
+    write_file(
+      "bay.csv",
+      "subsidiary,date,amount,ccy,memo 2\r\nFR01,2027-02-01,500.00,EUR,night\u{85}run ~ 2\r\n",
+    )
+    expect run_banks("north east south west bay") == CommandResult {
+      stdout: """
+        ready   DE01: closing 10228.02 (no booked figure), interest 28.02, to ann@alpha.example
+        ready   FR01: closing -18100.80 (no booked figure), interest -100.80, to bob@beta.example
+        2 ready, 0 held back
+
+        """,
     }
   })
 }

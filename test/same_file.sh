@@ -1,5 +1,5 @@
 #!/bin/sh
-# One sweep file under two real names is refused. A copy and a pipe are files of their own.
+# One sweep file under two real names is refused, and so is a copy. A pipe is a file of its own.
 set -e
 
 printf 'subsidiary,name,contact,opening\nDE01,Alpha,ann@alpha.example,0\n' > balances.csv
@@ -14,7 +14,7 @@ run() {
     --from treasury@group.example --relay "127.0.0.1:$PORT" --dry-run > out 2> errors
 }
 
-for name in symbolic.csv hard.csv "$PWD/north.csv"; do
+for name in symbolic.csv hard.csv "$PWD/north.csv" copy.csv; do
   exit_code=0
   run --sweeps "$name" || exit_code=$?
   test "$exit_code" = 2
@@ -22,5 +22,5 @@ for name in symbolic.csv hard.csv "$PWD/north.csv"; do
   grep -qF "$name: already given as north.csv" errors
 done
 
-cat north.csv | run --sweeps copy.csv --sweeps /dev/stdin
+sed s/1.00/2.00/ north.csv | run --sweeps /dev/stdin
 grep -q 'DE01: closing 3.00 ' out
