@@ -21,6 +21,7 @@ sweeps.csv has any number of rows, in any order. A positive amount went from the
 - It may have one `currency` column. Each of its cells has to be blank or the run's `--currency`, in any case, or the run stops. Nothing is converted. **A heading that looks different, such as `ccy`, is ignored,** so rename that column to have it checked. One that differs from `currency` only by no-break spaces or invisible characters stops the run, so retype it.
 - No cell may have a line break, not even a memo or a heading, since nobody can tell that from two stray quotes that swallow the sweeps between them. The run stops, and gives the line on which the row begins. A quoted cell on one line may hold commas and doubled quotes.
 - Lines have to end in LF or CR LF. With any other character, such as a mainframe's U+0085, the rows would pass for part of the header, so a heading that reads as a date or an amount stops the run. A memo may hold such characters.
+- **Amounts need their sign.** A debit/credit column is ignored like a memo, so a debit that's written without its minus counts as going into the pool.
 - Write amounts without thousands separators. An unquoted `1,500.00`, in a row that also leaves out its last column, looks just like a good row, and is read as 1.00. Only a booked closing balance would show that.
 
 In every file, the last line has to end in LF or CR LF like the others. If it doesn't, the file may be cut short, so the run stops. **A cut between two rows isn't noticed.**
@@ -57,7 +58,8 @@ Without `--dry-run`, each statement that was ready is listed as `mailed`, `unsen
 - Each file has its own header, with its own columns in its own order. A file with just its header is fine.
 - A mistake in any file, or a file that can't be read, stops the run before anything is listed or mailed, even with `--only`. The message names the first such sweep file, and counts lines within it.
 - If a subsidiary has several sweeps outside the month, its held line gives the first, by the order of the files and then of their lines.
-- Giving the same file twice, even by another path or a link, stops the run if the file has any sweeps, since they would count twice. That holds even if it's replaced during the run. So does giving a copy, with the same text byte for byte.
+- Giving the same file twice, even by another path or a link, stops the run if the file has any sweeps, since they would count twice. That holds even if it's replaced during the run.
+- A copy of such a file, with the same text byte for byte, stops the run too. Files with no sweeps may repeat.
 - Rows aren't compared with each other, so **two files whose text differs at all both count in full, whatever rows they share.** Only a booked closing balance would show that, or that a bank's file was left out.
 
 ## Rates that change, or differ by subsidiary
@@ -91,9 +93,11 @@ These hold for every input, starting from the options as they were read and the 
 A row is what the CSV library reads as one, and a line break is an LF or a CR. Refusing a sweep file whose lines end in any other character is only tested.
 
 **The files,** if they're accepted:
+- None of them ends in the middle of a line. A cut between two rows can't be seen.
 - Each row of the balances file becomes one loan, with that row's name, contact and figures.
 - Every sweep file that's given has been read before anyone is listed or mailed.
-- Each row below a sweep file's header becomes one sweep, with its date and amount, on the loan that it names. Only empty rows are skipped. That a file can't be given twice is only tested.
+- Each row below a sweep file's header becomes one sweep, with its date and amount, on the loan that it names. Only empty rows are skipped.
+- No two sweep files that have sweeps were read as the same text. Refusing a file that's given twice and whose text changes in between is only tested.
 - The order of the sweep files changes neither which sweeps a subsidiary has, nor its figures, nor whether it reconciles.
 - No cell of a sweep file or the rates file has a line break, in the header or in any other row.
 - A sweep has at most one cell under the heading `currency`, and it's blank or the run's currency. Refusing a heading that only looks like `currency` is only tested.
@@ -129,8 +133,9 @@ The proofs stop at Stet's libraries. They rely on those to read and write CSV, d
 
 ## What's only tested
 - Reading the command line, including which mixes of rate options are refused, and the login.
-- Which files are refused, and the messages, including which file and line they name. The proofs alone would let every file be refused. They'd also let 15.000 be read as fifteen, two ids that look alike count as two subsidiaries, and a row of rates or a whole sweep file come twice.
-- That the CSV library ends a row at each LF outside quotes, and that stray quotes can't hide a row of the balances file.
+- Which files are refused, and the messages, including which file and line they name. The proofs alone would let every file be refused. They'd also let 15.000 be read as fifteen, two ids that look alike count as two subsidiaries, and a row of rates come twice.
+- That a sweep file that's given twice is still refused if it's replaced during the run, and that two different files then both count. A test replaces them before each file operation in turn, and a script does so on a real disk, with links.
+- That the CSV library ends a row at each LF outside quotes, that a cut just after a line break inside quotes is refused, and that stray quotes can't hide a row of the balances file.
 - That a working relay gets the mail: connecting, signing in, and passing the SMTP client's bytes to it. A script also breaks a real relay at each stage of a mail, and sets the list beside what the relay got.
 - Which failures make the relay unusable, so that the remaining statements aren't tried.
 - What a line of the list says after its first word: the subsidiary's id, the figures and the reason, and that it doesn't quote the password. The counts on the last line are only tested too.

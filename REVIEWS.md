@@ -1,5 +1,7 @@
 # Reviews
 
+Bugs 1 to 4 below have since been fixed. The owner has also decided the questions on headings, last line ends, copies, debit/credit columns and the pool's rows, as README.md now says.
+
 ## 2027-01-07, at 68f38ce
 I found three bugs, all in reading sweep files, and all need unusual circumstances. I found none in the arithmetic, the rates, the mail or the list.
 
