@@ -1,7 +1,7 @@
 # Notes
 
 ## Open questions about the spec
-None.
+Should a file that isn't UTF-8 be refused with a line? Today the message names just the file, so one Windows-1252 `ü` in a memo has to be searched for.
 
 ## Rules that must always hold
 "I" is a subsidiary.
