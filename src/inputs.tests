@@ -1,4 +1,4 @@
-import ./samples { alpha, change, sweep }
+import ./samples { alpha, change, rates_header, sweep }
 
 const header = "subsidiary,name,contact,opening,closing\n"
 const alpha_row = "DE01,Alpha GmbH,ann@alpha.example,10000,\n"
@@ -347,8 +347,6 @@ test "damaged files are read or refused, without a panic" (position: u16, new_by
   (balances, sweeps) = text.cut('|')
   _ = refusal(balances, sweeps else "")
 }
-
-const rates_header = "subsidiary,from,lending,borrowing\n"
 
 fn alphas_rates(text: Str) -> List<Change> {
   read_rates(text, read_balances("{header}{alpha_row}"))

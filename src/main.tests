@@ -1,36 +1,21 @@
-// These tests run the real main on a simulated machine.
 import sim
 import server/scenarios {
-  Checkpoint, CommandResult, checkpoint, mail_relay_address, run_command, set_peer, write_file,
+  CommandResult, checkpoint, mail_relay_address, run_command, set_peer, write_file,
+}
+import ./samples { rates_header }
+import ./runs/tool {
+  Command, alpha_summary, balances, beta_summary, from_file, group_rates, mails_in_all, mails_to,
+  north, south, stopped, sweeps, three_balances, unbooked_balances, west, with_tool,
 }
 
-const balances = """
-  subsidiary,name,contact,opening,closing
-  DE01,Alpha GmbH,ann@alpha.example,10000.00,-1.00
-  FR01,Bêta SA,bob@beta.example,-20000.00,
+const beta_with_sweep =
+  "FR01: closing 9958.00 (no booked figure), interest -42.00, to bob@beta.example"
 
-  """
+const cut_short =
+  "the file may be cut short: lines have to end in LF or CR LF, and its last one doesn't"
 
-// With no closing balances, nothing but the reading of the sweep file can stop a wrong statement.
-const unbooked_balances = """
-  subsidiary,name,contact,opening
-  DE01,Alpha GmbH,ann@alpha.example,10000.00
-  FR01,Beta SA,bob@beta.example,-20000.00
-
-  """
-
-const sweeps = """
-  subsidiary,date,amount
-  DE01,2027-02-10,-15000.00
-  DE01,2027-02-20,5000.00
-
-  """
-
-const usual_rates = "--lending-rate 3.6% --borrowing-rate 7.2%"
-const alpha_summary = "DE01: closing -1.00 (as booked), interest -1.00, to ann@alpha.example"
-
-const beta_summary =
-  "FR01: closing -20112.00 (no booked figure), interest -112.00, to bob@beta.example"
+const run_together =
+  "reads as a date or an amount, so it may belong to a row: lines have to end in LF or CR LF"
 
 const unbooked_list = """
   ready   DE01: closing -1.00 (no booked figure), interest -1.00, to ann@alpha.example
@@ -39,26 +24,10 @@ const unbooked_list = """
 
   """
 
-fn with_tool(scene: fn()) {
-  scenarios.run(main, autostart: false, files: [("b.csv", balances), ("s.csv", sweeps)], scene)
-}
-
-fn command_line(rates: Str = usual_rates, currency: Str = "EUR") -> Text {
-  "--month 2027-02 --balances b.csv --sweeps s.csv {rates} --currency {currency} "
-    + "--from treasury@group.example --relay {mail_relay_address("smtp")}"
-}
-
-fn run_tool(extra: Str = "", rates: Str = usual_rates, variables: Str = "") -> CommandResult {
-  run_command("{variables} {command_line(rates)} {extra}")
-}
-
-fn mails_to(address: Str) -> Int { Checkpoint {}.outgoing_calls("MAIL {address}").size }
-fn mails_in_all() -> Int { Checkpoint {}.outgoing_calls("MAIL").size }
-
 test "each contact gets their own statement, and nobody else's" with scenarios {
   with_tool(() => {
     since = checkpoint()
-    expect run_tool() == CommandResult {
+    expect Command {}.run() == CommandResult {
       stdout: "mailed  {alpha_summary}\nmailed  {beta_summary}\n"
         + "2 mailed, 0 held back, 0 unsent, 0 unsure\n",
     }
@@ -74,7 +43,7 @@ test "each contact gets their own statement, and nobody else's" with scenarios {
 
 test "a dry run lists each statement, and mails nothing" with scenarios {
   with_tool(() => {
-    expect run_tool("--dry-run") == CommandResult {
+    expect Command { extra: "--dry-run" }.run() == CommandResult {
       stdout: "ready   {alpha_summary}\nready   {beta_summary}\n2 ready, 0 held back\n",
     }
 
@@ -90,7 +59,7 @@ test "a statement that doesn't reconcile is held back, with the reason" with sce
   )
   with_tool(() => {
     write_file("s.csv", "{sweeps}{row}\n")
-    expect run_tool() == CommandResult {
+    expect Command {}.run() == CommandResult {
       exit_code: 1,
       stdout: "held    DE01: {reason}\nmailed  {beta_summary}\n"
         + "1 mailed, 1 held back, 0 unsent, 0 unsure\n",
@@ -102,7 +71,8 @@ test "a statement that doesn't reconcile is held back, with the reason" with sce
 
 test "the day count and negative rates reach the interest" with scenarios {
   with_tool(() => {
-    result = run_tool("--day-count 365", rates: "--lending-rate 1% --borrowing-rate -3.65%")
+    result =
+      Command { rates: "--lending-rate 1% --borrowing-rate -3.65%", extra: "--day-count 365" }.run()
     expect result.stdout.contains("FR01: closing -19944.00 (no booked figure), interest 56.00")
   })
 }
@@ -115,7 +85,7 @@ test "a bad rate or day count is refused" with scenarios {
     ("--lending-rate 3.6% --borrowing-rate 7.2% --lending-rate 1%", "--lending-rate"),
   )
   with_tool(() => {
-    result = run_tool(rates: rates)
+    result = Command { rates }.run()
     expect (result.exit_code, result.stdout) == (2, "")
     expect result.stderr.contains(message)
   })
@@ -124,16 +94,13 @@ test "a bad rate or day count is refused" with scenarios {
 test "a mistake in a file stops the whole run" with scenarios {
   with_tool(() => {
     write_file("s.csv", "{sweeps}FR1,2027-02-03,1\n")
-    expect run_tool() == CommandResult {
-      exit_code: 2,
-      stderr: "pool-statements: s.csv, line 4: subsidiary \"FR1\" isn't in the balances file\n",
-    }
+    expect Command {}.run()
+      == stopped("s.csv, line 4: subsidiary \"FR1\" isn't in the balances file")
 
     expect mails_in_all() == 0
 
     scenarios.remove_file("b.csv")
-    expect run_tool()
-      == CommandResult { exit_code: 2, stderr: "pool-statements: b.csv: no such file or folder\n" }
+    expect Command {}.run() == stopped("b.csv: no such file or folder")
   })
 }
 
@@ -150,10 +117,8 @@ test "a sweep in yen stops a run in euros" with scenarios {
 
         """,
     )
-    expect run_tool(each("", "--dry-run", "--only DE01")) == CommandResult {
-      exit_code: 2,
-      stderr: "pool-statements: s.csv, line 3: currency \"JPY\" isn't the run's currency, EUR\n",
-    }
+    expect Command { extra: each("", "--dry-run", "--only DE01") }.run()
+      == stopped("s.csv, line 3: currency \"JPY\" isn't the run's currency, EUR")
 
     expect mails_in_all() == 0
   })
@@ -167,7 +132,7 @@ test "a currency cell may be blank, or the run's currency in any case" with scen
       " Currency ,subsidiary,date,amount\nEUR,DE01,2027-02-10,-15000.00\n"
         + " eur ,FR01,2027-02-11,500.00\n,DE01,2027-02-20,5000.00\n",
     )
-    expect run_tool("--dry-run") == CommandResult { stdout: unbooked_list }
+    expect Command { extra: "--dry-run" }.run() == CommandResult { stdout: unbooked_list }
   })
 }
 
@@ -184,8 +149,8 @@ test "a run in dollars stops for a sweep in euros, or a second currency column" 
   )
   with_tool(() => {
     write_file("s.csv", text)
-    expect run_command("{command_line(currency: "USD")} --dry-run --only DE01")
-      == CommandResult { exit_code: 2, stderr: "pool-statements: s.csv, {message}\n" }
+    expect Command { currency: "USD", extra: "--dry-run --only DE01" }.run()
+      == stopped("s.csv, {message}")
   })
 }
 
@@ -205,10 +170,8 @@ test "two stray quotes stop the run, and don't swallow a sweep" with scenarios {
   with_tool(() => {
     write_file("b.csv", unbooked_balances)
     write_file("s.csv", text)
-    expect run_tool(each("", "--dry-run", "--only DE01")) == CommandResult {
-      exit_code: 2,
-      stderr: "pool-statements: s.csv, line {line}: a cell has a line break, so a quote may be stray\n",
-    }
+    expect Command { extra: each("", "--dry-run", "--only DE01") }.run()
+      == stopped("s.csv, line {line}: a cell has a line break, so a quote may be stray")
 
     expect mails_in_all() == 0
   })
@@ -224,7 +187,7 @@ test "a cell on one line may hold commas and doubled quotes, with Windows line e
         + "FR01,2027-02-11,500.00,\"\"\"\"\r\n"
         + "DE01,2027-02-20,5000.00,\"the \"\"main\"\" account\"\r\n",
     )
-    expect run_tool("--dry-run") == CommandResult { stdout: unbooked_list }
+    expect Command { extra: "--dry-run" }.run() == CommandResult { stdout: unbooked_list }
   })
 }
 
@@ -232,7 +195,7 @@ test "a relay that can't be used is tried only once" with scenarios {
   with_tool(() => {
     _ = mail_relay_address("smtp")
     set_peer("smtp", :down)
-    result = run_tool()
+    result = Command {}.run()
     expect result.exit_code == 3 and result.stdout.starts_with("unsent  DE01: ")
     expect result.stdout.ends_with(
       "unsent  FR01: not tried, since the relay can't be used\n"
@@ -253,7 +216,7 @@ test "whatever the relay does, the list is true and a held statement stays held"
     write_file("b.csv", "{balances}IT01,Gamma,gia@gamma.example,0,0.01\n")
     _ = mail_relay_address("smtp")
     set_peer("smtp", behavior)
-    result = run_tool()
+    result = Command {}.run()
     expect result.exit_code == exit_code and result.stdout.ends_with("{counts}\n")
     expect result.stdout.contains("{status}  DE01") and result.stdout.contains("{status}  FR01")
 
@@ -269,20 +232,19 @@ test "half a login, or a login without TLS, is refused" with scenarios {
     ("SMTP_USER=ann SMTP_PASSWORD=x", "SMTP_PASSWORD is never sent with --security plain"),
   )
   with_tool(() => {
-    expect run_tool("--security plain", variables: variables)
-      == CommandResult { exit_code: 2, stderr: "pool-statements: {message}\n" }
+    expect Command { extra: "--security plain", variables }.run() == stopped(message)
   })
 }
 
 test "once a held statement is mended, --only mails it and no others again" with scenarios {
   with_tool(() => {
     write_file("s.csv", "{sweeps}DE01,2027-02-20,5000.00\n")
-    expect run_tool().exit_code == 1
-    expect run_tool("--only DE01").exit_code == 1
+    expect Command {}.run().exit_code == 1
+    expect Command { extra: "--only DE01" }.run().exit_code == 1
     expect mails_to("ann@alpha.example") == 0
 
     write_file("s.csv", sweeps)
-    expect run_tool("--only DE01 --only DE01") == CommandResult {
+    expect Command { extra: "--only DE01 --only DE01" }.run() == CommandResult {
       stdout: "mailed  {alpha_summary}\n1 mailed, 0 held back, 0 unsent, 0 unsure\n",
     }
 
@@ -301,7 +263,7 @@ test "the list and --only keep an id as it's written" with scenarios {
       "s.csv",
       "subsidiary,date,amount,currency\nUK/01,2027-02-15,10000.00,GBP\nUK_01,2027-02-15,1.00,GBP\n",
     )
-    expect run_command("{command_line(currency: "GBP")} --dry-run --only UK/01") == CommandResult {
+    expect Command { currency: "GBP", extra: "--dry-run --only UK/01" }.run() == CommandResult {
       stdout: "ready   UK/01: closing 20042.00 (no booked figure), interest 42.00, "
         + "to una@delta.example\n1 ready, 0 held back\n",
     }
@@ -310,10 +272,8 @@ test "the list and --only keep an id as it's written" with scenarios {
 
 test "--only refuses a subsidiary that isn't in the balances file" with scenarios {
   with_tool(() => {
-    expect run_tool("--only DE01 --only FR1") == CommandResult {
-      exit_code: 2,
-      stderr: "pool-statements: --only: subsidiary \"FR1\" isn't in the balances file\n",
-    }
+    expect Command { extra: "--only DE01 --only FR1" }.run()
+      == stopped("--only: subsidiary \"FR1\" isn't in the balances file")
 
     expect mails_in_all() == 0
   })
@@ -321,62 +281,43 @@ test "--only refuses a subsidiary that isn't in the balances file" with scenario
 
 test "mailing stops when the list can't be written" with scenarios {
   with_tool(() => {
-    process = scenarios.start_command(command_line())
+    process = scenarios.start_command(Command {}.line())
     process.close_output()
     expect process.wait_for_exit(1m) == 3
     expect mails_in_all() == 1
   })
 }
 
-const three_balances = "{unbooked_balances}IT01,Gamma SpA,gia@gamma.example,18000.00\n"
-const rates_header = "subsidiary,from,lending,borrowing\n"
-const from_file = "--rates r.csv"
-
-const group_rates = """
-  subsidiary,from,lending,borrowing
-  ,2026-11-01,3.6%,7.2%
-  ,2027-02-15,1.8%,5.4%
-  FR01,2027-01-01,pool,pool+1.8%
-  IT01,2027-02-08,2%,9%
-  IT01,2027-02-22,pool,pool
-
-  """
-
-fn write_files(balances_text: Str, sweeps_text: Str, rates_text: Str) {
-  write_file("b.csv", balances_text)
-  write_file("s.csv", sweeps_text)
-  write_file("r.csv", rates_text)
-}
-
 test "a cut in mid-month reconciles with books that have it, and no others" with scenarios {
   with_tool(() => {
-    write_files(
+    write_file(
+      "b.csv",
       """
         subsidiary,name,contact,opening,closing
         DE01,Alpha GmbH,ann@alpha.example,20000000.00,20053194.56
         FR01,Beta SA,bob@beta.example,20000000.00,20055972.36
 
         """,
-      "subsidiary,date,amount\n",
-      "{rates_header},2027-01-01,3.25%,4.25%\n,2027-01-12,3.00%,4.00%\n",
     )
-    january = command_line(from_file).replace("2027-02", "2027-01")
-    expect run_command("{january} --dry-run") == CommandResult {
-      exit_code: 1,
-      stdout: """
-        held    FR01: the books close at 20055972.36, but opening + sweeps + interest is 20053194.56
-        ready   DE01: closing 20053194.56 (as booked), interest 53194.56, to ann@alpha.example
-        1 ready, 1 held back
+    write_file("s.csv", "subsidiary,date,amount\n")
+    write_file("r.csv", "{rates_header},2027-01-01,3.25%,4.25%\n,2027-01-12,3.00%,4.00%\n")
+    expect Command { month: "2027-01", rates: from_file, extra: "--dry-run" }.run()
+      == CommandResult {
+        exit_code: 1,
+        stdout: """
+          held    FR01: the books close at 20055972.36, but opening + sweeps + interest is 20053194.56
+          ready   DE01: closing 20053194.56 (as booked), interest 53194.56, to ann@alpha.example
+          1 ready, 1 held back
 
-        """,
-    }
+          """,
+      }
   })
 }
 
 test "each subsidiary has the pool's rates, or its own terms" with scenarios {
   with_tool(() => {
-    write_files(three_balances, sweeps, group_rates)
-    expect run_tool("--dry-run", rates: from_file) == CommandResult {
+    write_file("b.csv", three_balances)
+    expect Command { rates: from_file, extra: "--dry-run" }.run() == CommandResult {
       stdout: """
         ready   DE01: closing 0.25 (no booked figure), interest 0.25, to ann@alpha.example
         ready   FR01: closing -20126.00 (no booked figure), interest -126.00, to bob@beta.example
@@ -388,7 +329,7 @@ test "each subsidiary has the pool's rates, or its own terms" with scenarios {
 
     // With --only, the others' rows are still known, and don't reach this mail.
     since = checkpoint()
-    expect run_tool("--only FR01", rates: from_file).exit_code == 0
+    expect Command { rates: from_file, extra: "--only FR01" }.run().exit_code == 0
     expect mails_in_all() == 1
 
     mail = since.outgoing_calls("MAIL bob@beta.example")[0]
@@ -398,15 +339,16 @@ test "each subsidiary has the pool's rates, or its own terms" with scenarios {
 
 test "rows of rates come in any order, from before and after the month" with scenarios {
   with_tool(() => {
-    write_files(
-      three_balances,
-      "subsidiary,date,amount\nDE01,2027-02-28,-46500.00\n",
+    write_file("b.csv", three_balances)
+    write_file("s.csv", "subsidiary,date,amount\nDE01,2027-02-28,-46500.00\n")
+    write_file(
+      "r.csv",
       " Borrowing ,FROM,lending,subsidiary\r\n99%,2027-03-01,99%,\r\n7.3%,2027-02-28,3.65%,\r\n\r\n"
         + "50%,2025-06-01,50%,FR01\r\n Pool-3.65% ,2027-02-01,1%, FR01 \r\n"
         + "10.95%,2026-12-31,7.3%,\r\n80%,2024-01-01,80%,\r\n"
         + "pool,2026-01-01,POOL-10.95%,IT01\r\n60%,2027-03-01,60%,DE01\r\n",
     )
-    expect run_tool("--dry-run --day-count 365", rates: from_file) == CommandResult {
+    expect Command { rates: from_file, extra: "--dry-run --day-count 365" }.run() == CommandResult {
       stdout: """
         ready   DE01: closing -36453.30 (no booked figure), interest 46.70, to ann@alpha.example
         ready   FR01: closing -20110.00 (no booked figure), interest -110.00, to bob@beta.example
@@ -420,7 +362,8 @@ test "rows of rates come in any order, from before and after the month" with sce
 
 test "a margin is added before the day's interest is rounded" with scenarios {
   with_tool(() => {
-    write_files(
+    write_file(
+      "b.csv",
       """
         subsidiary,name,contact,opening
         DE01,Alpha GmbH,ann@alpha.example,100.00
@@ -428,11 +371,14 @@ test "a margin is added before the day's interest is rounded" with scenarios {
         IT01,Gamma SpA,gia@gamma.example,-100.00
 
         """,
-      "subsidiary,date,amount\n",
+    )
+    write_file("s.csv", "subsidiary,date,amount\n")
+    write_file(
+      "r.csv",
       "{rates_header},2027-02-01,1.8%,3.6%\n"
         + "FR01,2027-02-01,pool+1.8%,pool\nIT01,2027-02-01,pool,pool+1.8%\n",
     )
-    expect run_tool("--dry-run", rates: from_file) == CommandResult {
+    expect Command { rates: from_file, extra: "--dry-run" }.run() == CommandResult {
       stdout: """
         ready   DE01: closing 100.00 (no booked figure), interest 0.00, to ann@alpha.example
         ready   FR01: closing 100.28 (no booked figure), interest 0.28, to bob@beta.example
@@ -459,9 +405,10 @@ test "a mistake in the rates file stops the whole run" with scenarios {
     ),
   )
   with_tool(() => {
-    write_files(three_balances, sweeps, "{rates_header}{rows}")
-    expect run_tool(each("", "--dry-run", "--dry-run --only DE01"), rates: from_file)
-      == CommandResult { exit_code: 2, stderr: "pool-statements: {message}\n" }
+    write_file("b.csv", three_balances)
+    write_file("r.csv", "{rates_header}{rows}")
+    expect Command { rates: from_file, extra: each("", "--dry-run", "--dry-run --only DE01") }.run()
+      == stopped(message)
     expect mails_in_all() == 0
   })
 }
@@ -477,50 +424,16 @@ test "a run takes either --rates or both of the other rates" with scenarios {
     "{from_file} {lending} {borrowing}",
   )
   with_tool(() => {
-    write_files(three_balances, sweeps, group_rates)
-    expect run_tool("--dry-run", rates: given) == CommandResult {
-      exit_code: 2,
-      stderr: "pool-statements: give either --rates, or both --lending-rate and --borrowing-rate "
-        + "(see --help)\n",
-    }
+    write_file("b.csv", three_balances)
+    expect Command { rates: given, extra: "--dry-run" }.run()
+      == stopped("give either --rates, or both --lending-rate and --borrowing-rate (see --help)")
   })
-}
-
-const north = "subsidiary,date,amount\nDE01,2027-02-10,-15000.00\n"
-
-const south = """
-  Date,Memo,Amount,Currency,Subsidiary
-  2027-02-20,"top-up, week 8",5000.00,EUR,DE01
-  2027-02-15,,30000.00,eur,FR01
-
-  """
-
-const west = "amount,subsidiary,date\n"
-
-const beta_with_sweep =
-  "FR01: closing 9958.00 (no booked figure), interest -42.00, to bob@beta.example"
-
-fn write_banks(north_text: Str = north, south_text: Str = south) {
-  write_file("north.csv", north_text)
-  write_file("south.csv", south_text)
-  write_file("west.csv", west)
-}
-
-// Each word of `banks` names a sweep file, without its .csv.
-fn run_banks(banks: Str, extra: Str = "--dry-run", rates: Str = usual_rates) -> CommandResult {
-  files = banks.words().map(bank => "--sweeps {bank}.csv").join(" ")
-  run_command("{command_line(rates).replace("--sweeps s.csv", files)} {extra}")
-}
-
-fn stopped(message: Str) -> CommandResult {
-  CommandResult { exit_code: 2, stderr: "pool-statements: {message}\n" }
 }
 
 test "a statement has the sweeps from every bank, in any order of the files" with scenarios {
   banks = each("north south", "south north", "west north south", "south north west")
   with_tool(() => {
-    write_banks()
-    expect run_banks(banks) == CommandResult {
+    expect Command { banks, extra: "--dry-run" }.run() == CommandResult {
       stdout: "ready   {alpha_summary}\nready   {beta_with_sweep}\n2 ready, 0 held back\n",
     }
   })
@@ -528,28 +441,29 @@ test "a statement has the sweeps from every bank, in any order of the files" wit
 
 test "several sweep files, one with just its header, go with a rates file" with scenarios {
   with_tool(() => {
-    write_banks()
     write_file("b.csv", unbooked_balances)
     write_file("r.csv", group_rates.lines()[..4].join("\n") + "\n")
-    expect run_banks("south west north", rates: from_file) == CommandResult {
-      stdout: """
-        ready   DE01: closing 0.25 (no booked figure), interest 0.25, to ann@alpha.example
-        ready   FR01: closing 9937.00 (no booked figure), interest -63.00, to bob@beta.example
-        2 ready, 0 held back
+    expect Command { banks: "south west north", rates: from_file, extra: "--dry-run" }.run()
+      == CommandResult {
+        stdout: """
+          ready   DE01: closing 0.25 (no booked figure), interest 0.25, to ann@alpha.example
+          ready   FR01: closing 9937.00 (no booked figure), interest -63.00, to bob@beta.example
+          2 ready, 0 held back
 
-        """,
-    }
+          """,
+      }
   })
 }
 
 test "the same amount on the same day at two banks counts twice" with scenarios {
   with_tool(() => {
     write_file("b.csv", balances.replace("-1.00", "20047.00"))
-    write_banks(
-      "subsidiary,date,amount,account\nDE01,2027-02-10,5000.00,N-1001\n",
+    write_file("north.csv", "subsidiary,date,amount,account\nDE01,2027-02-10,5000.00,N-1001\n")
+    write_file(
+      "south.csv",
       "subsidiary,date,amount,account\nDE01,2027-02-10,5000.00,S-77\nFR01,2027-02-01,2000.00,S-78\n",
     )
-    expect run_banks("north south") == CommandResult {
+    expect Command { banks: "north south", extra: "--dry-run" }.run() == CommandResult {
       stdout: """
         ready   DE01: closing 20047.00 (as booked), interest 47.00, to ann@alpha.example
         ready   FR01: closing -18100.80 (no booked figure), interest -100.80, to bob@beta.example
@@ -566,12 +480,13 @@ test "the held line gives the first sweep outside the month, by file and then by
     each(("south north", "250.00 on 2027-03-02"), ("north south", "100.00 on 2027-01-31"))
   with_tool(() => {
     write_file("b.csv", unbooked_balances)
-    write_banks(
-      "subsidiary,date,amount\nDE01,2027-01-31,100.00\n",
+    write_file("north.csv", "subsidiary,date,amount\nDE01,2027-01-31,100.00\n")
+    write_file(
+      "south.csv",
       "subsidiary,date,amount\nFR01,2027-02-15,30000.00\n"
         + "DE01,2027-03-02,250.00\nDE01,2027-03-01,75.00\n",
     )
-    expect run_banks(banks) == CommandResult {
+    expect Command { banks, extra: "--dry-run" }.run() == CommandResult {
       exit_code: 1,
       stdout: "held    DE01: its sweep of {first} is outside the month\n"
         + "ready   {beta_with_sweep}\n1 ready, 1 held back\n",
@@ -594,9 +509,9 @@ test "a mistake in any bank's file stops the run, at that file's own line" with 
   banks = each("north south", "north south west", "south north")
   with_tool(() => {
     write_file("b.csv", unbooked_balances)
-    write_banks(south_text: text)
+    write_file("south.csv", text)
     for extra in ["", "--only DE01", "--only DE01 --dry-run"] {
-      expect run_banks(banks, extra) == stopped("south.csv, {message}")
+      expect Command { banks, extra }.run() == stopped("south.csv, {message}")
     }
 
     expect mails_in_all() == 0
@@ -612,20 +527,21 @@ test "of several bad or missing files, the message is about the one given first"
     ("west east south", "east.csv: no such file or folder"),
   )
   with_tool(() => {
-    write_banks(
-      "subsidiary,date,amount\nES01,2027-02-10,100.00\n",
+    write_file("north.csv", "subsidiary,date,amount\nES01,2027-02-10,100.00\n")
+    write_file(
+      "south.csv",
       "subsidiary,date,amount\nDE01,2027-02-20,5000.00\n"
         + "FR01,2027-02-15,30000.00\nFR01,2027-02-30,1.00\n",
     )
-    expect run_banks(banks, each("", "--dry-run")) == stopped(message)
+    expect Command { banks, extra: each("", "--dry-run") }.run() == stopped(message)
     expect mails_in_all() == 0
   })
 }
 
 test "a bank's file that can't be read stops the run" with scenarios {
   with_tool(() => {
-    write_file("north.csv", north)
-    expect run_banks("north south", each("", "--dry-run"))
+    scenarios.remove_file("south.csv")
+    expect Command { banks: "north south", extra: each("", "--dry-run") }.run()
       == stopped("south.csv: no such file or folder")
     expect mails_in_all() == 0
   })
@@ -641,8 +557,7 @@ test "a file that's given twice stops the run, in its turn among the mistakes" w
   )
   with_tool(() => {
     write_file("b.csv", unbooked_balances)
-    write_banks()
-    expect run_banks(banks, each("", "--only FR01")) == stopped(message)
+    expect Command { banks, extra: each("", "--only FR01") }.run() == stopped(message)
     expect mails_in_all() == 0
   })
 }
@@ -650,12 +565,14 @@ test "a file that's given twice stops the run, in its turn among the mistakes" w
 test "two files may have the same rows, and one with no sweeps may come twice" with scenarios {
   with_tool(() => {
     half = north.replace("-15000.00", "-7500.00")
-    write_banks(half, each(half.replace("\n", "\r\n"), "{half}\n", "\u{feff}{half}"))
+    write_file("north.csv", half)
+    write_file("south.csv", each(half.replace("\n", "\r\n"), "{half}\n", "\u{feff}{half}"))
     write_file("east.csv", west)
     write_file("s.csv", "subsidiary,date,amount\nDE01,2027-02-20,5000.00\n")
-    expect run_banks("west north south s west east") == CommandResult {
-      stdout: "ready   {alpha_summary}\nready   {beta_summary}\n2 ready, 0 held back\n",
-    }
+    expect Command { banks: "west north south s west east", extra: "--dry-run" }.run()
+      == CommandResult {
+        stdout: "ready   {alpha_summary}\nready   {beta_summary}\n2 ready, 0 held back\n",
+      }
   })
 }
 
@@ -663,35 +580,40 @@ test "files with a row in common both count, beside two with the same bare heade
   with_tool(() => {
     write_file("b.csv", unbooked_balances)
     shared_row = "subsidiary,date,amount\nDE01,2027-02-28,100.00\n"
-    write_banks(shared_row, "{shared_row}FR01,2027-02-01,1500.00\n")
+    write_file("north.csv", shared_row)
+    write_file("south.csv", "{shared_row}FR01,2027-02-01,1500.00\n")
     write_file("east.csv", "subsidiary,date,amount\n")
     write_file("west.csv", "subsidiary,date,amount\n")
     write_file(
       "bay.csv",
       "subsidiary,date,amount,ccy,memo 2\r\nFR01,2027-02-01,500.00,EUR,night\u{85}run ~ 2\r\n",
     )
-    expect run_banks("north east south west bay") == CommandResult {
-      stdout: """
-        ready   DE01: closing 10228.02 (no booked figure), interest 28.02, to ann@alpha.example
-        ready   FR01: closing -18100.80 (no booked figure), interest -100.80, to bob@beta.example
-        2 ready, 0 held back
+    expect Command { banks: "north east south west bay", extra: "--dry-run" }.run()
+      == CommandResult {
+        stdout: """
+          ready   DE01: closing 10228.02 (no booked figure), interest 28.02, to ann@alpha.example
+          ready   FR01: closing -18100.80 (no booked figure), interest -100.80, to bob@beta.example
+          2 ready, 0 held back
 
-        """,
-    }
+          """,
+      }
   })
 }
 
 test "a run needs a sweep file, and takes just one file of balances or rates" with scenarios {
   with_tool(() => {
-    expect run_banks("") == stopped("--sweeps is needed (see --help)")
-    expect run_tool("--balances b.csv") == stopped("--balances was given twice (see --help)")
-    expect run_tool(from_file, rates: from_file) == stopped("--rates was given twice (see --help)")
+    expect Command { banks: "", extra: "--dry-run" }.run()
+      == stopped("--sweeps is needed (see --help)")
+    expect Command { extra: "--balances b.csv" }.run()
+      == stopped("--balances was given twice (see --help)")
+    expect Command { rates: from_file, extra: from_file }.run()
+      == stopped("--rates was given twice (see --help)")
   })
 }
 
 test "--help says that --sweeps can be repeated" with scenarios {
   with_tool(() => {
-    help = run_command("--help").stdout
+    help = run_command("--help").stdout  // It needs none of a Command's options.
     expect help.lines().any(line => line.contains("--sweeps") and line.contains("can be repeated"))
   })
 }
@@ -705,12 +627,9 @@ test "a stray quote isn't blamed on a later row that has a quoted cell" with sce
         + "DE01,2027-02-15,0.00,night\n".repeat(between)
         + "DE01,2027-02-20,5000.00,\"ZBA, night\"\n",
     )
-    expect run_tool() == stopped("s.csv, line 2: there's text after a cell's closing quote")
+    expect Command {}.run() == stopped("s.csv, line 2: there's text after a cell's closing quote")
   })
 }
-
-const cut_short =
-  "the file may be cut short: lines have to end in LF or CR LF, and its last one doesn't"
 
 test "a file that breaks off in its last row stops the run" with scenarios {
   (name, text) = each(
@@ -723,10 +642,10 @@ test "a file that breaks off in its last row stops the run" with scenarios {
     ("r.csv", "{rates_header},2027-01-01,3.6%,7.2%\nFR01,2027-01-01,pool,pool"),
   )
   with_tool(() => {
-    write_files(unbooked_balances, sweeps, "{rates_header},2027-01-01,3.6%,7.2%\n")
-    write_banks()
+    write_file("b.csv", unbooked_balances)
+    write_file("r.csv", "{rates_header},2027-01-01,3.6%,7.2%\n")
     write_file(name, text)
-    expect run_banks("north south", each("", "--dry-run"), from_file)
+    expect Command { banks: "north south", rates: from_file, extra: each("", "--dry-run") }.run()
       == stopped("{name}, line 3: {cut_short}")
     expect mails_in_all() == 0
   })
@@ -739,14 +658,14 @@ test "a file that's cut at any byte inside a line is reported as cut short" with
     ("r.csv", "{rates_header},2027-01-01,3.6%,7.2%\n\u{a0},2027-02-15,1.8%,5.4%\n"),
   )
   with_tool(() => {
-    write_files(three_balances, sweeps, group_rates)
+    write_file("b.csv", three_balances)
     for size in 1..whole.size {
       kept = whole.bytes[..size]
       if kept.ends_with("\n") { continue }
 
       write_file(name, kept)
       line = kept.count(byte => byte == '\n') + 1
-      expect run_tool(rates: from_file) == stopped("{name}, line {line}: {cut_short}")
+      expect Command { rates: from_file }.run() == stopped("{name}, line {line}: {cut_short}")
     }
 
     expect mails_in_all() == 0
@@ -756,7 +675,7 @@ test "a file that's cut at any byte inside a line is reported as cut short" with
 test "a file in another encoding isn't taken for one that's cut short" with scenarios {
   with_tool(() => {
     write_file("s.csv", concat(["subsidiary,date,amount,memo\nDE01,2027-02-10,1,", [0xe9], "\n"]))
-    expect run_tool() == stopped("s.csv: it isn't UTF-8 text")
+    expect Command {}.run() == stopped("s.csv: it isn't UTF-8 text")
   })
 }
 
@@ -769,15 +688,12 @@ test "a heading that only looks like currency stops the run" with scenarios {
   with_tool(() => {
     write_file("b.csv", unbooked_balances)
     write_file("s.csv", text)
-    expect run_tool(each("", "--dry-run")) == stopped(
+    expect Command { extra: each("", "--dry-run") }.run() == stopped(
       "s.csv, line 1: a heading has a no-break space or an invisible character, so retype currency"
     )
     expect mails_in_all() == 0
   })
 }
-
-const run_together =
-  "reads as a date or an amount, so it may belong to a row: " + "lines have to end in LF or CR LF"
 
 test "a bank's file whose lines end in another character stops the run" with scenarios {
   separator = each("\u{85}", "\u{2028}", "\u{c}", "~")
@@ -785,11 +701,12 @@ test "a bank's file whose lines end in another character stops the run" with sce
     each<(Str, Text)>(("\n", "heading \"2027-02-10\" {run_together}"), (separator, cut_short))
   with_tool(() => {
     write_file("b.csv", unbooked_balances)
-    write_banks(
-      south_text: "subsidiary,date,amount,memo{separator}DE01,2027-02-10,-15000.00,night{separator}"
-        + "DE01,2027-02-20,5000.00,night{last}"
+    write_file(
+      "south.csv",
+      "subsidiary,date,amount,memo{separator}DE01,2027-02-10,-15000.00,night{separator}"
+        + "DE01,2027-02-20,5000.00,night{last}",
     )
-    expect run_banks("north south", "") == stopped("south.csv, line 1: {message}")
+    expect Command { banks: "north south" }.run() == stopped("south.csv, line 1: {message}")
     expect mails_in_all() == 0
   })
 }
@@ -797,9 +714,8 @@ test "a bank's file whose lines end in another character stops the run" with sce
 test "a copy of a bank's file stops the run" with scenarios {
   with_tool(() => {
     write_file("b.csv", unbooked_balances)
-    write_banks()
     write_file("copy.csv", north)
-    expect run_banks("north south copy", each("", "--dry-run"))
+    expect Command { banks: "north south copy", extra: each("", "--dry-run") }.run()
       == stopped("copy.csv: already given as north.csv, so its sweeps would count twice")
     expect mails_in_all() == 0
   })
@@ -813,18 +729,19 @@ test "whenever a file is fetched again, it's refused if it's given twice, and no
   with_tool(() => {
     write_file("b.csv", unbooked_balances)
     for operation in 1..=30 {
-      write_banks(after)
-      if_late = run_banks("north west {last}")
-      write_banks(before)
-      if_early = run_banks("north west {last}")
+      write_file("north.csv", after)
+      if_late = Command { banks: "north west {last}", extra: "--dry-run" }.run()
+      write_file("north.csv", before)
+      if_early = Command { banks: "north west {last}", extra: "--dry-run" }.run()
 
       (result, fetched) = sim.pause_at_file_operation(
         operation,
         1m,
-        () => run_banks("north west {last}"),
+        () => Command { banks: "north west {last}", extra: "--dry-run" }.run(),
         _ => {
           for name in ["north.csv", "south.csv"] { scenarios.remove_file(name) }
-          write_banks(after)
+          write_file("north.csv", after)
+          write_file("south.csv", south)
         },
       )
 

@@ -10,6 +10,8 @@ pub const february = YearMonth { year: 2027, month: 2 }
 // A day's interest is 1/10,000 of a balance that's owed to the subsidiary, and 2/10,000 of a debt.
 pub const usual_terms = Terms { lending: 3.6, borrowing: 7.2, days_in_year: 360 }
 
+pub const rates_header = "subsidiary,from,lending,borrowing\n"
+
 pub fn flat(terms: Terms) -> Schedule { Schedule.flat(terms, february.first_day()) }
 pub fn usual_rates() -> Schedule { flat(usual_terms) }
 
