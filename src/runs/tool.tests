@@ -53,6 +53,18 @@ pub const alpha_summary = "DE01: closing -1.00 (as booked), interest -1.00, to a
 pub const beta_summary =
   "FR01: closing -20112.00 (no booked figure), interest -112.00, to bob@beta.example"
 
+// The list for `unbooked_balances`, with `sweeps` and one of 500.00 for FR01 on 2027-02-11.
+pub const unbooked_list = """
+  ready   DE01: closing -1.00 (no booked figure), interest -1.00, to ann@alpha.example
+  ready   FR01: closing -19610.20 (no booked figure), interest -110.20, to bob@beta.example
+  2 ready, 0 held back
+
+  """
+
+// What the message says of a heading that belongs to a row.
+pub const run_together =
+  "reads as a date or an amount, so it may belong to a row: lines have to end in LF or CR LF"
+
 pub const from_file = "--rates r.csv"
 
 // Starts a machine that has these files. A test writes just the ones that it needs to differ.
