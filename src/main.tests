@@ -50,6 +50,32 @@ test "a statement that doesn't reconcile is held back, with the reason" with sce
   })
 }
 
+test "held statements are listed first, and a booked balance of zero is checked" with scenarios {
+  with_tool(() => {
+    write_file(
+      "b.csv",
+      """
+        subsidiary,name,contact,opening,closing
+        DE01,Alpha GmbH,ann@alpha.example,10000.00,10028.00
+        FR01,Beta SA,bob@beta.example,92233720368547758.07,
+        IT01,Gamma SpA,gia@gamma.example,5000.00,0
+
+        """,
+    )
+    write_file("s.csv", "subsidiary,date,amount\n")
+    expect Command { extra: "--dry-run" }.run() == CommandResult {
+      exit_code: 1,
+      stdout: """
+        held    FR01: a figure is too large to work out
+        held    IT01: the books close at 0.00, but opening + sweeps + interest is 5014.00
+        ready   DE01: closing 10028.00 (as booked), interest 28.00, to ann@alpha.example
+        1 ready, 2 held back
+
+        """,
+    }
+  })
+}
+
 test "a relay that can't be used is tried only once" with scenarios {
   with_tool(() => {
     _ = mail_relay_address("smtp")

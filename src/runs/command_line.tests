@@ -1,5 +1,5 @@
 // The options and the login.
-import server/scenarios { run_command, write_file }
+import server/scenarios { CommandResult, run_command, write_file }
 import ./tool { Command, from_file, stopped, three_balances, with_tool }
 
 test "the day count and negative rates reach the interest" with scenarios {
@@ -7,6 +7,28 @@ test "the day count and negative rates reach the interest" with scenarios {
     result =
       Command { rates: "--lending-rate 1% --borrowing-rate -3.65%", extra: "--day-count 365" }.run()
     expect result.stdout.contains("FR01: closing -19944.00 (no booked figure), interest 56.00")
+  })
+}
+
+test "a leap February has 29 days of interest, each 1/365 of a year's" with scenarios {
+  with_tool(() => {
+    write_file(
+      "b.csv",
+      "subsidiary,name,contact,opening\nDE01,Alpha GmbH,ann@alpha.example,150.00\n"
+        + "FR01,Beta SA,bob@beta.example,250.00\nIT01,Gamma SpA,gia@gamma.example,-125.00\n",
+    )
+    write_file("s.csv", "subsidiary,date,amount\nIT01,2028-02-29,-50.00\n")
+    rates = "--lending-rate -3.65% --borrowing-rate 7.3%"
+    result = Command { month: "2028-02", rates, extra: "--day-count 365 --dry-run" }.run()
+    expect result == CommandResult {
+      stdout: """
+        ready   DE01: closing 149.42 (no booked figure), interest -0.58, to ann@alpha.example
+        ready   FR01: closing 249.42 (no booked figure), interest -0.58, to bob@beta.example
+        ready   IT01: closing -175.60 (no booked figure), interest -0.60, to gia@gamma.example
+        3 ready, 0 held back
+
+        """,
+    }
   })
 }
 

@@ -22,6 +22,19 @@ test "a mistake in a file stops the whole run" with scenarios {
   })
 }
 
+test "three decimals stop the run only if the point may mark thousands" with scenarios {
+  with_tool(() => {
+    write_file(
+      "s.csv",
+      "subsidiary,date,amount\nDE01,2027-02-20,5000.000\nDE01,2027-02-10,-15.000\n",
+    )
+    expect Command { extra: "--dry-run" }.run() == stopped(
+      "s.csv, line 3: amount \"-15.000\" isn't an amount that's clear, "
+        + "since its point may mark thousands"
+    )
+  })
+}
+
 test "two stray quotes stop the run, and don't swallow a sweep" with scenarios {
   (text, line) = each(
     (
@@ -89,6 +102,18 @@ test "a file that breaks off in its last row stops the run" with scenarios {
     expect Command { banks: "north south", rates: from_file, extra: each("", "--dry-run") }.run()
       == stopped("{name}, line 3: {cut_short}")
     expect mails_in_all() == 0
+  })
+}
+
+test "a cut is reported before an earlier mistake, at the line where its row begins"
+    with scenarios {
+  with_tool(() => {
+    write_file(
+      "b.csv",
+      "subsidiary,name,contact,opening\nDE01,Alpha GmbH,ann@alpha.example,n/a\n"
+        + "FR01,\"Beta SA\n\",bob@beta.example,-200",
+    )
+    expect Command { extra: "--dry-run" }.run() == stopped("b.csv, line 3: {cut_short}")
   })
 }
 

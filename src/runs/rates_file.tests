@@ -127,3 +127,12 @@ test "a mistake in the rates file stops the whole run" with scenarios {
     expect mails_in_all() == 0
   })
 }
+
+test "a heading that reads as an amount is just an unknown column in the rates file"
+    with scenarios {
+  with_tool(() => {
+    write_file("r.csv", "subsidiary,from,lending,borrowing,2027\n,2027-01-01,3.6%,7.2%,\n")
+    expect Command { rates: from_file, extra: "--dry-run" }.run()
+      == stopped("r.csv, line 1: unknown column \"2027\"")
+  })
+}

@@ -11,6 +11,7 @@ test "a file that's given twice stops the run, in its turn among the mistakes" w
   (banks, message) = each<(Str, Text)>(
     ("north north", "north.csv: {twice}"),
     ("north south west ./north", "./north.csv: {twice}"),
+    ("west north west ./north east", "./north.csv: {twice}"),
     ("north north east", "north.csv: {twice}"),
     ("north east north", "east.csv: no such file or folder"),
   )
