@@ -4,14 +4,16 @@ import csv
 import smtp
 import time { Date }
 import unicode
-import ./interest { Money, Percent }
+import ./inputs/specs {
+  Row, are_changes_in, are_loans_in, are_rows_lines, ends_mid_line, filled, has_gained,
+  has_only_currency, is_blank, is_change_for, is_empty_row, is_loan_for, is_one_line, is_unbroken,
+  named, rows_in,
+}
+import ./interest { Money }
 import ./rates { Change, Formula, Rate, are_unambiguous, the_pool }
-import ./statement { Loan, Sweep }
+import ./statement { Loan, Loans, Sweep, are_by_id }
 
 pub data Mistake { line: Int, message: Text }
-
-// Each subsidiary's loan by its id, in the order of the balances file.
-pub type Loans = Map<Text, Loan>
 
 const balance_columns: List<Text> = ["subsidiary", "name", "contact", "opening"]
 const sweep_columns: List<Text> = ["subsidiary", "date", "amount"]
@@ -23,184 +25,6 @@ const blank_braille: Char = '\u{2800}'
 // A file's rows below its header. csv.named_reader won't do, since it fails on an empty row of
 // another width, and takes one for the header if it comes first.
 type Rows { reader: csv.Reader, names: List<Text>, allows_line_breaks: Bool }
-
-// A row of a file as the claims see it, with the names of the file's columns.
-pub spec data Row { names: List<List<u8>>, cells: List<List<u8>> }
-
-// The rows that aren't empty, apart from the first of them, which is the header.
-pub spec fn rows_in(file: [u8]) -> [Row] {
-  table = filled(csv.without_bom(file, true))
-  header = table.first() else return []
-  named(header.map(name => name.trim().lower_ascii()), table[1..])
-}
-
-// The rows of one file after another, each under its own file's header.
-spec fn rows_in_all(files: [List<u8>]) -> [Row] { files.flat_map(file => rows_in(file)) }
-
-spec fn filled(text: [u8]) -> [List<List<u8>>] {
-  csv.table_of(text, ',').filter(cells => not is_empty_row(cells))
-}
-
-spec fn named(names: [List<u8>], table: [List<List<u8>>]) -> [Row] {
-  table.map(cells => Row { names, cells })
-}
-
-spec fn is_empty_row(cells: [List<u8>]) -> Bool {
-  opaque
-  every text in cells { is_blank(text) }
-}
-
-spec fn is_blank(text: [u8]) -> Bool {
-  every char in utf8_chars(text) { is_blank_char(char) }
-}
-
-// It's empty if the file has no such column.
-pub spec fn Row.cell(self, column: [u8]) -> [u8] {
-  opaque
-  at = @names.find_where(name => name == column) else return []
-  (@cells.get(at) else []).trim()
-}
-
-spec fn Row.amount(self, column: [u8]) -> Money? {
-  opaque
-  text = @cell(column)
-  if text.size <= 1 << 48 and is_utf8(text) { Money.read(text) } else { none }
-}
-
-spec fn Row.sweep(self) -> Sweep? {
-  Sweep { date: try time.parsed_date(@cell("date")), amount: try @amount("amount") }
-}
-
-spec fn Row.formula(self, column: [u8]) -> Formula? {
-  opaque
-  text = @cell(column)
-  if text.size < 4 or not text[..4].equals_no_case_ascii("pool") {
-    return :fixed(try percent_in(text))
-  }
-
-  if text.size == 4 { return :pool_plus(0) }
-  if text[4] == '+' or text[4] == '-' { :pool_plus(try percent_in(text[4..])) } else { none }
-}
-
-spec fn percent_in(text: [u8]) -> Percent? {
-  if text.last() != '%' { return none }
-  number = text[..text.size - 1]
-  if number.size <= 1 << 48 and is_utf8(number) { Percent.read(number) } else { none }
-}
-
-spec fn is_change_for(change: Change, row: Row) -> Bool {
-  opaque
-  id = row.cell("subsidiary")
-  (if is_blank(id) { change.subsidiary == the_pool } else { change.subsidiary == id })
-    and time.parsed_date(row.cell("from")) == change.from
-    and row.formula("lending") == change.lending
-    and row.formula("borrowing") == change.borrowing
-}
-
-// Whether each row of the rates file is one of these changes, and there are no others.
-pub spec fn are_changes_in(changes: [Change], file: [u8]) -> Bool {
-  opaque
-  rows = rows_in(file)
-  changes.size == rows.size
-    and (every row in rows {
-      any change in changes { is_change_for(change, row) }
-    })
-    and (every change in changes {
-      any row in rows { is_change_for(change, row) }
-    })
-}
-
-// Whether the loan has what its row of the balances file says. Its sweeps are left open.
-pub spec fn is_loan_for(loan: Loan, row: Row) -> Bool {
-  has_closing = not is_blank(row.cell("closing"))
-  loan.id == row.cell("subsidiary")
-    and loan.name == row.cell("name")
-    and loan.contact.bytes() == row.cell("contact")
-    and loan.opening == row.amount("opening")
-    and (loan.booked_closing is not none) == has_closing
-    and if has_closing { loan.booked_closing == row.amount("closing") }
-}
-
-// One item for each row that names this subsidiary, which is none if the row can't be read.
-pub spec fn sweeps_for(id: [u8], rows: [Row]) -> [Sweep?] {
-  rows.filter(row => row.cell("subsidiary") == id).map(row => row.sweep())
-}
-
-// Whether the loan has gained its own rows' sweeps, each once, and is otherwise as it was.
-pub spec fn has_gained(loan: Loan, was: Loan, id: [u8], rows: [Row]) -> Bool {
-  loan == Loan { ..was, sweeps: loan.sweeps }
-    and loan.sweeps.map(sweep => some(sweep))
-      == was.sweeps.map(sweep => some(sweep)) + sweeps_for(id, rows)
-}
-
-// Whether these are the balances file's loans, with every sweep on the loan that its row names.
-pub spec fn are_loans_in(loans: Loans, balances: [u8], sweep_files: [List<u8>]) -> Bool {
-  opaque
-  are_balances_in(loans, balances)
-    and (every id, loan in loans {
-      loan.sweeps.map(sweep => some(sweep)) == sweeps_for(id, rows_in_all(sweep_files))
-    })
-    and (every row in rows_in_all(sweep_files) {
-      any id, _ in loans { row.cell("subsidiary") == id }
-    })
-}
-
-// Whatever order the files are given in, my loan has the same sweeps, each as often.
-pub proof fn file_order_is_ignored(a: [List<u8>], b: [List<u8>], id: [u8]) {
-  require is_permutation(a, b)
-  claim is_permutation(sweeps_for(id, rows_in_all(a)), sweeps_for(id, rows_in_all(b)))
-
-  // A row's count is the sum of its counts in each file, and a sum doesn't depend on the order.
-  prove every row: Row { rows_in_all(a).count_of(row) == rows_in_all(b).count_of(row) } by {
-    count_by_file(a, row)
-    count_by_file(b, row)
-    permutation_sum(a, b, file => rows_in(file).count_of(row))
-  }
-
-  prove is_permutation(rows_in_all(a), rows_in_all(b))
-}
-
-proof fn count_by_file(files: [List<u8>], row: Row) {
-  claim rows_in_all(files).count_of(row) == files.sum(file => rows_in(file).count_of(row))
-}
-
-// Whether no row of a sweep file names any currency but this one.
-pub spec fn are_sweeps_in(currency: [u8], sweeps: [u8]) -> Bool {
-  every row in rows_in(sweeps) { row.is_in(currency) }
-}
-
-spec fn Row.is_in(self, currency: [u8]) -> Bool {
-  opaque
-  text = @cell("currency")
-  @names.count(name => name == "currency") <= 1
-    and (is_blank(text) or text.equals_no_case_ascii(currency))
-}
-
-// Whether no row runs on into another line, be it the header, a sweep or an empty row.
-pub spec fn are_rows_lines(file: [u8]) -> Bool { is_unbroken(csv.without_bom(file, true)) }
-
-spec fn is_unbroken(text: [u8]) -> Bool {
-  opaque
-  every cells in csv.table_of(text, ',') { is_one_line(cells) }
-}
-
-spec fn is_one_line(cells: [List<u8>]) -> Bool {
-  opaque
-  every text in cells { not text.has('\n') and not text.has('\r') }
-}
-
-// Whether the file could be the start of a longer one, which has more on the same line.
-pub spec fn ends_mid_line(file: [u8]) -> Bool { file.size > 0 and file[file.size - 1] != '\n' }
-
-pub spec fn are_balances_in(loans: Loans, balances: [u8]) -> Bool {
-  rows = rows_in(balances)
-  loans.size == rows.size
-    and every at, entry in loans.entry_list() { is_loan_for(entry.value, rows[at]) }
-}
-
-pub spec fn are_by_id(loans: Loans) -> Bool {
-  every id, loan in loans { loan.id == id }
-}
 
 // The row that a reader is on.
 spec fn current(rows: Rows) -> Row {
@@ -262,7 +86,8 @@ pub fn read_balances(text: Str) -> Loans {
 pub fn add_sweeps(edit loans: Loans, text: Str, currency: Str) -> Bool {
   claim if ends_mid_line(text) { fails }
   claim if succeeds { result == not rows_in(text).is_empty() }
-  claim if succeeds { are_sweeps_in(currency, text) and are_rows_lines(text) }
+  claim if succeeds { has_only_currency(text, currency) and are_rows_lines(text) }
+
   claim loans.keys() == (old loans).keys()
   claim if succeeds and are_by_id(old loans) { are_by_id(loans) }
   claim if succeeds {
@@ -302,7 +127,7 @@ pub fn add_sweeps(edit loans: Loans, text: Str, currency: Str) -> Bool {
     invariant not rows.allows_line_breaks
     invariant are_rows_lines(text) == is_unbroken(rows.reader.remaining())
     invariant current(rows).names.count(name => name == "currency") <= 1
-    invariant every row in done { row.is_in(currency) }
+    invariant every row in done { row.is_in_currency(currency) }
     invariant loans.keys() == (old loans).keys()
     invariant every id, loan in loans {
       (old loans).get(id) is some(was) and has_gained(loan, was, id, done)
@@ -330,6 +155,7 @@ pub fn add_sweeps(edit loans: Loans, text: Str, currency: Str) -> Bool {
 pub fn read_rates(text: Str, loans: Loans) -> List<Change> {
   claim if ends_mid_line(text) { fails }
   claim if succeeds { are_changes_in(result, text) and are_rows_lines(text) }
+
   claim if succeeds { are_unambiguous(result) }
   claim if succeeds {
     every change in result {
@@ -398,6 +224,7 @@ fn open(
   require not required.is_empty()
   claim if ends_mid_line(text) { fails }
   claim if succeeds { is_open(result.reader) and ahead(result) == rows_in(text) }
+
   claim if succeeds {
     every column in optional { current(result).names.count(name => name == column) <= 1 }
   }

@@ -4,13 +4,14 @@ import io
 import settings
 import system
 import time { Date }
-import ./inputs { Loans, Mistake }
+import ./inputs { Mistake }
+import ./inputs/specs
 import ./letter { Letterhead }
 import ./listing { Entry }
 import ./options { Options }
 import ./rates { Schedule, has_pool_rates, terms_in_force }
 import ./relay { Delivery, Login, Relay }
-import ./statement { Statement, follows, is_true_reason, reconciles }
+import ./statement { Loans, Statement, are_by_id, follows, is_true_reason, reconciles }
 
 const exit_held: u8 = 1
 const exit_bad_input: u8 = 2
@@ -131,7 +132,7 @@ spec fn is_true_delivery(statement: Statement, delivery: Delivery) -> Bool {
 
 // Reconciles, mails and lists each loan, and returns the exit code.
 fn issue_all(loans: Loans, schedule: Schedule, options: Options, relay: Relay) -> u8 {
-  proved require inputs.are_by_id(loans) and has_pool_rates(schedule, options.month.first_day())
+  proved require are_by_id(loans) and has_pool_rates(schedule, options.month.first_day())
   claim if options.dry_run { mail_statement never called }
 
   // What's mailed is one of these loans, with the month and the terms that the analyst gave.
@@ -219,19 +220,19 @@ fn read_login(options: Options) -> Login? {
 // Whether these are all the bytes that a read of the file gave, and no line of them broke off.
 spec fn was_read_as(file: cli.File, text: [u8]) -> Bool {
   (any io.read(path, _) returned found { path == file.path() and found == text })
-    and not inputs.ends_mid_line(text)
+    and not specs.ends_mid_line(text)
 }
 
 // Whether the file was read as this text, which keeps the rules of a sweep file.
 spec fn is_sweep_file(file: cli.File, text: [u8], currency: [u8]) -> Bool {
-  was_read_as(file, text) and inputs.are_sweeps_in(currency, text) and inputs.are_rows_lines(text)
+  was_read_as(file, text) and specs.has_only_currency(text, currency) and specs.are_rows_lines(text)
 }
 
 // Whether no text that has sweeps comes twice.
 spec fn has_no_copies(texts: [List<u8>]) -> Bool {
   every later in 0..texts.size {
     every earlier in 0..later {
-      texts[earlier] != texts[later] or inputs.rows_in(texts[later]).is_empty()
+      texts[earlier] != texts[later] or specs.rows_in(texts[later]).is_empty()
     }
   }
 }
@@ -244,13 +245,13 @@ fn read_loans(options: Options) -> Loans {
           and (every at, file in options.sweeps {
             is_sweep_file(file, texts[at], options.currency)
           })
-          and inputs.are_loans_in(result, balances, texts)
+          and specs.are_loans_in(result, balances, texts)
           and has_no_copies(texts)
       }
     }
   }
 
-  claim if succeeds { inputs.are_by_id(result) }
+  claim if succeeds { are_by_id(result) }
 
   // These come before any reading, since a replaced file's inode may go to another file.
   inodes = options.sweeps.map(file => inode_of(file))
@@ -262,18 +263,18 @@ fn read_loans(options: Options) -> Loans {
   var by_text = Map<Text, Text>()
   spec var done: List<List<u8>> = []
   for at, file in options.sweeps {
-    invariant inputs.are_by_id(loans) and done.size == at
+    invariant are_by_id(loans) and done.size == at
     invariant every earlier in 0..at {
       is_sweep_file(options.sweeps[earlier], done[earlier], options.currency)
     }
 
     invariant any io.read(_, _) returned balances {
-      was_read_as(options.balances, balances) and inputs.are_loans_in(loans, balances, done)
+      was_read_as(options.balances, balances) and specs.are_loans_in(loans, balances, done)
     }
 
     invariant has_no_copies(done)
     invariant every text in done {
-      inputs.rows_in(text).is_empty() or any known, _ in by_text { known == text }
+      specs.rows_in(text).is_empty() or any known, _ in by_text { known == text }
     }
 
     identities = [inodes[at], real_path_of(file)].filter_map(identity => identity)
@@ -327,8 +328,8 @@ fn read_schedule(options: Options, loans: Loans) -> Schedule {
   claim if succeeds and options.rates is some(file) {
     any io.read(_, _) returned text {
       was_read_as(file, text)
-        and inputs.are_changes_in(result.changes, text)
-        and inputs.are_rows_lines(text)
+        and specs.are_changes_in(result.changes, text)
+        and specs.are_rows_lines(text)
     }
   }
 
@@ -410,7 +411,7 @@ spec fn are_distinct(statements: [Statement]) -> Bool {
 
 // Returns the statements that reconcile, and lists the others.
 fn reconcile_all(loans: Loans, schedule: Schedule, options: Options) -> List<Statement> {
-  proved require inputs.are_by_id(loans) and has_pool_rates(schedule, options.month.first_day())
+  proved require are_by_id(loans) and has_pool_rates(schedule, options.month.first_day())
   claim if succeeds {
     every statement in result {
       loans.get(statement.loan.id) == statement.loan and is_as_asked(statement, options, schedule)

@@ -17,6 +17,13 @@ pub data Loan {
   sweeps: List<Sweep> = [],
 }
 
+// Each subsidiary's loan by its id, in the order of the balances file.
+pub type Loans = Map<Text, Loan>
+
+pub spec fn are_by_id(loans: Loans) -> Bool {
+  every id, loan in loans { loan.id == id }
+}
+
 // `balance` is after the day's sweeps, and has none of this month's interest in it.
 pub data Day { date: Date, swept: Money, balance: Money, terms: Terms, interest: Money }
 
