@@ -1,3 +1,4 @@
+import ./interest { Money }
 import ./samples { alpha, change, rates_header, sweep }
 
 const header = "subsidiary,name,contact,opening,closing\n"
@@ -187,15 +188,6 @@ test "a point between thousands isn't taken for a decimal point" {
     .starts_with("2: amount \"-15.000\" isn't an amount")
 }
 
-test may_have_thousands_point {
-  "1.000"    => true
-  "+999.990" => true
-  "1000.000" => false
-  "-0.500"   => false
-  "15.00"    => false
-  "15.0000"  => false
-}
-
 // Writes an amount with these marks, and with its cents only if it has any or `has_cents` is set.
 fn written(money: Money, thousands: Str, point: Str, has_cents: Bool) -> Text {
   (whole, cents) = money.text().with_commas().cut('.')
@@ -364,29 +356,6 @@ test "reads the rates as a spreadsheet saves them, with the columns in any order
     change(the_pool, "2027-02-01", :fixed(-3.6), :fixed(7.2)),
     change("DE01", "2027-02-01", :fixed(1), :pool_plus(-0.5)),
   ]
-}
-
-test read_formula {
-  "3.25%"         => :fixed(3.25)
-  "-0.5%"         => :fixed(-0.5)
-  "pool"          => :pool_plus(0)
-  "POOL+0.0001%"  => :pool_plus(0.0001)
-  "Pool-1.8%"     => :pool_plus(-1.8)
-  ""              => none
-  "3.25"          => none
-  "pool%"         => none
-  "pool1%"        => none
-  "pool+"         => none
-  "pool+1"        => none
-  "pool+-1%"      => none
-  "pool--1%"      => none
-  "pool++1%"      => none
-  "pool +1%"      => none
-  "pool+ 1%"      => none
-  "pool+0.00001%" => none
-  "pool+pool"     => none
-  "1%+pool"       => none
-  "pooł"          => none
 }
 
 test "a mistake in the rates names its line, whatever the row's date" {

@@ -4,7 +4,8 @@ import io
 import settings
 import system
 import time { Date }
-import ./inputs { Mistake }
+import ./inputs
+import ./inputs/row_reader { Mistake, cut_short }
 import ./inputs/specs
 import ./letter { Letterhead }
 import ./listing { Entry }
@@ -372,7 +373,7 @@ fn read_text(file: cli.File) -> Text {
   bytes = io.read(file.path()) catch e { fail unreadable(e) }
   whole = bytes.trim_partial_char()
   if whole.size < bytes.size and whole.utf8() is not none {
-    fail mistake_in(file, inputs.cut_short(bytes.utf8_lossy()))
+    fail mistake_in(file, cut_short(bytes.utf8_lossy()))
   }
 
   bytes.into_text() else fail unreadable(io.error(file.path(), :not_utf8))
