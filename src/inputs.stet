@@ -4,20 +4,13 @@ import smtp
 import time { Date }
 import ./inputs/cells { amount, bad_cell, cell, date, formula, has_value, label }
 import ./inputs/lookalikes { id_key }
-import ./inputs/row_reader {
-  Rows, ahead, current, hides_a_row, is_open, mistake, next_row, open, refuse_lookalike,
-  refuse_other_columns, stray_quote_message,
-}
+import ./inputs/row_reader { Rows, ahead, current, is_open, mistake, next_row, open }
 import ./inputs/specs {
   Row, are_changes_in, are_loans_in, are_rows_lines, ends_mid_line, has_gained, has_only_currency,
   is_change_for, is_loan_for, is_unbroken, rows_in,
 }
 import ./rates { Change, are_unambiguous, the_pool }
 import ./statement { Loan, Loans, Sweep, are_by_id }
-
-const balance_columns: List<Text> = ["subsidiary", "name", "contact", "opening"]
-const sweep_columns: List<Text> = ["subsidiary", "date", "amount"]
-const rate_columns: List<Text> = ["subsidiary", "from", "lending", "borrowing"]
 
 pub fn read_balances(text: Str) -> Loans {
   claim if ends_mid_line(text) { fails }
@@ -26,11 +19,7 @@ pub fn read_balances(text: Str) -> Loans {
     every id, loan in result { loan.id == id and loan.sweeps.is_empty() }
   }
 
-  var rows = open(text, balance_columns, optional: ["closing"], allows_line_breaks: true)
-
-  // If it were ignored, a misspelled "closing" would turn off the comparison with the books.
-  refuse_other_columns(rows, balance_columns + ["closing"])
-
+  var rows = open(text, :balances)
   var loans = Loans(), seen = Set<Text>()
   spec var done: List<Row> = []
   while next_row(edit rows) {
@@ -41,8 +30,6 @@ pub fn read_balances(text: Str) -> Loans {
     invariant every id, _ in loans { seen.has(id_key(id)) }
 
     spec done = done + [current(rows)]
-    if hides_a_row(rows) { fail mistake(rows, stray_quote_message) }
-
     id = label(rows, "subsidiary")
     if not seen.add(id_key(id)) { fail mistake(rows, "subsidiary \"{id}\" is listed twice") }
 
@@ -90,20 +77,12 @@ pub fn add_sweeps(edit loans: Loans, text: Str, currency: Str) -> Bool {
     }
   }
 
-  var rows = open(
-    text,
-    sweep_columns,
-    optional: ["currency"],
-    allows_line_breaks: false,
-    ignores_others: true,
-  )
-  refuse_lookalike(rows, "currency")
-
+  var rows = open(text, :sweeps)
   var has_sweeps = false
   spec var done: List<Row> = []
   while next_row(edit rows) {
     invariant is_open(rows.reader) and rows_in(text) == done + ahead(rows)
-    invariant not rows.allows_line_breaks
+    invariant rows.kind is :sweeps
     invariant are_rows_lines(text) == is_unbroken(rows.reader.remaining())
     invariant current(rows).names.count(name => name == "currency") <= 1
     invariant every row in done { row.is_in_currency(currency) }
@@ -142,9 +121,7 @@ pub fn read_rates(text: Str, loans: Loans) -> List<Change> {
     }
   }
 
-  var rows = open(text, rate_columns, optional: [], allows_line_breaks: false)
-  refuse_other_columns(rows, rate_columns)
-
+  var rows = open(text, :rates)
   var changes = List<Change>(), seen = Set<(Text, Date)>()
   spec var done: List<Row> = []
   while next_row(edit rows) {
