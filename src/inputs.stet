@@ -12,18 +12,18 @@ import ./inputs/specs {
 import ./rates { Change, are_unambiguous, the_pool }
 import ./statement { Loan, Loans, Sweep, are_by_id }
 
-pub fn read_balances(text: Str) -> Loans {
-  claim if ends_mid_line(text) { fails }
-  claim if succeeds { are_loans_in(result, text, []) }
+pub fn read_balances(file: [u8]) -> Loans {
+  claim if ends_mid_line(file) { fails }
+  claim if succeeds { are_loans_in(result, file, []) }
   claim if succeeds {
     every id, loan in result { loan.id == id and loan.sweeps.is_empty() }
   }
 
-  var rows = open(text, :balances)
+  var rows = open(file, :balances)
   var loans = Loans(), seen = Set<Text>()
   spec var done: List<Row> = []
   while next_row(edit rows) {
-    invariant is_open(rows.reader) and rows_in(text) == done + ahead(rows)
+    invariant is_open(rows.reader) and rows_in(file) == done + ahead(rows)
     invariant loans.size == done.size
       and every at, entry in loans.entry_list() { is_loan_for(entry.value, done[at]) }
     invariant every id, loan in loans { loan.id == id and loan.sweeps.is_empty() }
@@ -49,22 +49,22 @@ pub fn read_balances(text: Str) -> Loans {
 }
 
 // Returns whether the file has any sweeps.
-pub fn add_sweeps(edit loans: Loans, text: Str, currency: Str) -> Bool {
-  claim if ends_mid_line(text) { fails }
-  claim if succeeds { result == not rows_in(text).is_empty() }
-  claim if succeeds { has_only_currency(text, currency) and are_rows_lines(text) }
+pub fn add_sweeps(edit loans: Loans, file: [u8], currency: Str) -> Bool {
+  claim if ends_mid_line(file) { fails }
+  claim if succeeds { result == not rows_in(file).is_empty() }
+  claim if succeeds { has_only_currency(file, currency) and are_rows_lines(file) }
 
   claim loans.keys() == (old loans).keys()
   claim if succeeds and are_by_id(old loans) { are_by_id(loans) }
   claim if succeeds {
     every id, loan in loans {
-      (old loans).get(id) is some(was) and has_gained(loan, was, id, rows_in(text))
+      (old loans).get(id) is some(was) and has_gained(loan, was, id, rows_in(file))
     }
   }
 
   // No row is for nobody.
   claim if succeeds {
-    every row in rows_in(text) {
+    every row in rows_in(file) {
       any id, _ in loans { row.cell("subsidiary") == id }
     }
   }
@@ -72,18 +72,18 @@ pub fn add_sweeps(edit loans: Loans, text: Str, currency: Str) -> Bool {
   claim every balances: List<u8> {
     every earlier: List<List<u8>> {
       if succeeds and are_loans_in(old loans, balances, earlier) {
-        are_loans_in(loans, balances, earlier + [text.bytes])
+        are_loans_in(loans, balances, earlier + [file])
       }
     }
   }
 
-  var rows = open(text, :sweeps)
+  var rows = open(file, :sweeps)
   var has_sweeps = false
   spec var done: List<Row> = []
   while next_row(edit rows) {
-    invariant is_open(rows.reader) and rows_in(text) == done + ahead(rows)
+    invariant is_open(rows.reader) and rows_in(file) == done + ahead(rows)
     invariant rows.kind is :sweeps
-    invariant are_rows_lines(text) == is_unbroken(rows.reader.remaining())
+    invariant are_rows_lines(file) == is_unbroken(rows.reader.remaining())
     invariant current(rows).names.count(name => name == "currency") <= 1
     invariant every row in done { row.is_in_currency(currency) }
     invariant loans.keys() == (old loans).keys()
@@ -110,9 +110,9 @@ pub fn add_sweeps(edit loans: Loans, text: Str, currency: Str) -> Bool {
   has_sweeps
 }
 
-pub fn read_rates(text: Str, loans: Loans) -> List<Change> {
-  claim if ends_mid_line(text) { fails }
-  claim if succeeds { are_changes_in(result, text) and are_rows_lines(text) }
+pub fn read_rates(file: [u8], loans: Loans) -> List<Change> {
+  claim if ends_mid_line(file) { fails }
+  claim if succeeds { are_changes_in(result, file) and are_rows_lines(file) }
 
   claim if succeeds { are_unambiguous(result) }
   claim if succeeds {
@@ -121,12 +121,12 @@ pub fn read_rates(text: Str, loans: Loans) -> List<Change> {
     }
   }
 
-  var rows = open(text, :rates)
+  var rows = open(file, :rates)
   var changes = List<Change>(), seen = Set<(Text, Date)>()
   spec var done: List<Row> = []
   while next_row(edit rows) {
-    invariant is_open(rows.reader) and rows_in(text) == done + ahead(rows)
-    invariant are_rows_lines(text) == is_unbroken(rows.reader.remaining())
+    invariant is_open(rows.reader) and rows_in(file) == done + ahead(rows)
+    invariant are_rows_lines(file) == is_unbroken(rows.reader.remaining())
     invariant changes.size == done.size
       and every at, change in changes { is_change_for(change, done[at]) }
     invariant every change in changes { seen.has((change.subsidiary, change.from)) }

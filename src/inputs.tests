@@ -1,3 +1,4 @@
+import ./inputs/row_reader { Mistake }
 import ./interest { Money }
 import ./samples { alpha, change, rates_header, sweep }
 
@@ -12,7 +13,7 @@ fn read_both(balances: Str, sweeps: Str) -> Loans {
 
 // Returns the mistake that the files are refused for.
 fn refusal(balances: Str, sweeps: Str = "subsidiary,date,amount\n") -> Text {
-  _ = read_both(balances, sweeps) catch e { return "{e.line}: {e.message}" }
+  _ = read_both(balances, sweeps) catch Mistake(e) { return "{e.line}: {e.message}" }
   "accepted"
 }
 
@@ -345,7 +346,7 @@ fn alphas_rates(text: Str) -> List<Change> {
 }
 
 fn rates_refusal(text: Str) -> Text {
-  _ = alphas_rates(text) catch e { return "{e.line}: {e.message}" }
+  _ = alphas_rates(text) catch Mistake(e) { return "{e.line}: {e.message}" }
   "accepted"
 }
 
@@ -580,7 +581,7 @@ test "whatever separates a file's lines, each sweep is read or the file is refus
   for separator in ["\n", "\r\n", "\r", "\u{85}", "\u{2028}", "\u{1e}", "~", " ", "", "{drawn}"] {
     for last in ["", "\n", "{separator}", "{separator}\n"] {
       text = "\n{lines.join(separator)}{last}"
-      loans = read_both("{header}{alpha_row}", text) catch e {
+      loans = read_both("{header}{alpha_row}", text) catch Mistake(e) {
         expect not separator.ends_with("\n") or last.is_empty()
         if separator.ends_with("\n") or separator.has('"') or separator.has('\r') { continue }
 

@@ -5,7 +5,7 @@ import settings
 import system
 import time { Date }
 import ./inputs
-import ./inputs/row_reader { Mistake, cut_short }
+import ./inputs/row_reader { Mistake, NotUtf8 }
 import ./inputs/specs
 import ./letter { Letterhead }
 import ./listing { Entry }
@@ -261,7 +261,7 @@ fn read_loans(options: Options) -> Loans {
 
   // Each gives the name of an earlier sweep file.
   var with_sweeps = Map<Identity, Text>(), without_sweeps = Map<Identity, Text>()
-  var by_text = Map<Text, Text>()
+  var by_text = Map<List<u8>, Text>()
   spec var done: List<List<u8>> = []
   for at, file in options.sweeps {
     invariant are_by_id(loans) and done.size == at
@@ -281,12 +281,9 @@ fn read_loans(options: Options) -> Loans {
     identities = [inodes[at], real_path_of(file)].filter_map(identity => identity)
     refuse_repeat(file, identities, with_sweeps)
 
-    text = read_text(file)
-    has_sweeps = inputs.add_sweeps(edit loans, text, options.currency) catch e {
-      fail mistake_in(file, e)
-    }
-
-    spec done = done + [text.bytes]
+    (has_sweeps, text) =
+      read_file(file, text => (inputs.add_sweeps(edit loans, text, options.currency), text))
+    spec done = done + [text]
 
     if has_sweeps {
       refuse_repeat(file, identities, without_sweeps)
@@ -364,25 +361,17 @@ spec fn has_given_rates(schedule: Schedule, options: Options) -> Bool {
   }
 }
 
-fn read_file<T: Owned>(file: cli.File, parse: fn(Str) -> T fails Mistake) -> T {
-  parse(read_text(file)) catch Mistake(e) { fail mistake_in(file, e) }
-}
+// Hands the file's bytes to `parse`, and puts the file's name on any mistake.
+fn read_file<T: Owned>(file: cli.File, parse: fn(take List<u8>) -> T fails Mistake | NotUtf8) -> T {
+  parse(io.read(file.path())) catch e {
+    message = match e {
+      io.Error(unreadable) => "{unreadable.unquoted()}"
+      NotUtf8(_) => "{io.error(file.path(), :not_utf8).unquoted()}"
+      Mistake(mistake) => "{file.text()}, line {mistake.line}: {mistake.message}"
+    }
 
-// It's like io.read_text, but a file that breaks off inside a character is reported as cut short.
-fn read_text(file: cli.File) -> Text {
-  bytes = io.read(file.path()) catch e { fail unreadable(e) }
-  whole = bytes.trim_partial_char()
-  if whole.size < bytes.size and whole.utf8() is not none {
-    fail mistake_in(file, cut_short(bytes.utf8_lossy()))
+    fail BadInput { message }
   }
-
-  bytes.into_text() else fail unreadable(io.error(file.path(), :not_utf8))
-}
-
-fn unreadable(error: io.Error) -> BadInput { BadInput { message: "{error.unquoted()}" } }
-
-fn mistake_in(file: cli.File, mistake: Mistake) -> BadInput {
-  BadInput { message: "{file.text()}, line {mistake.line}: {mistake.message}" }
 }
 
 // With no ids, selects every loan.

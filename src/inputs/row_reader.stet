@@ -10,6 +10,7 @@ import ./specs {
 }
 
 pub data Mistake { line: Int, message: Text }
+pub data NotUtf8 {}
 
 const line_ends_message = "lines have to end in LF or CR LF"
 
@@ -36,10 +37,10 @@ pub spec fn is_open(reader: csv.Reader) -> Bool {
 }
 
 // Reads the header.
-pub fn open(text: Str, kind: FileKind) -> Rows {
-  claim if ends_mid_line(text) { fails }
+pub fn open(file: [u8], kind: FileKind) -> Rows {
+  claim if ends_mid_line(file) { fails }
   claim if succeeds {
-    result.kind == kind and is_open(result.reader) and ahead(result) == rows_in(text)
+    result.kind == kind and is_open(result.reader) and ahead(result) == rows_in(file)
   }
 
   claim if succeeds {
@@ -47,27 +48,56 @@ pub fn open(text: Str, kind: FileKind) -> Rows {
   }
 
   claim if succeeds and kind.line_breaks is :refused {
-    are_rows_lines(text) == is_unbroken(result.reader.remaining())
+    are_rows_lines(file) == is_unbroken(result.reader.remaining())
   }
 
-  if not text.is_empty() and not text.ends_with("\n") { fail cut_short(text) }
-
-  var rows = Rows { kind, reader: csv.reader(text, ',') }
+  var rows = Rows { kind, reader: csv.reader(whole_text(file), ',') }
   if next_filled(edit rows) {
     rows.names = rows.reader.row.map(name => name.trim().lower_ascii())
   }
 
   // The first row that isn't empty has become the names, and the rest are still ahead.
-  spec table = filled(csv.without_bom(text, true))
+  spec table = filled(csv.without_bom(file, true))
   prove if table.size > 0 {
     rows.names.map(name => name.bytes) == table[0].map(name => name.trim().lower_ascii())
   }
 
-  prove if table.size > 0 { ahead(rows) == rows_in(text) }
+  prove if table.size > 0 { ahead(rows) == rows_in(file) }
   prove if table.size == 0 { rows.names.is_empty() }
 
   if header_fault(rows.names, kind) is some(fault) { fail mistake(rows, fault) }
   rows
+}
+
+// Refuses a file whose last line has no line end, whatever else is wrong with its rows.
+fn whole_text(file: [u8]) -> Str {
+  claim if succeeds { result == file and not ends_mid_line(file) }
+
+  if file.is_empty() or file.ends_with("\n") { return file.utf8() else fail NotUtf8 {} }
+
+  // A cut inside a character is still a cut, and isn't a sign of another encoding.
+  if file.trim_partial_char().utf8() is none { fail NotUtf8 {} }
+
+  fail Mistake {
+    line: start_of_last_row(file.utf8_lossy()),
+    message: "the file may be cut short: {line_ends_message}, and its last one doesn't",
+  }
+}
+
+// It's above the last line if one of the row's cells has a line break.
+fn start_of_last_row(text: Str) -> Int {
+  last_line = text.count("\n") + 1
+  var reader = csv.reader(text, ',')
+  loop {
+    has_row = reader.next() catch e {
+      // A row that fails on the last line, or whose quote never closes, is the last. If an earlier
+      // row fails, the reader can't get past it, so the last line is the best that's known.
+      is_last_row = e.kind is :unclosed_quote or e.line == last_line
+      return if is_last_row { reader.line } else { last_line }
+    }
+
+    if not has_row { return reader.line }
+  }
 }
 
 // Returns the message for the first of its kind's rules that the header breaks.
@@ -121,28 +151,6 @@ fn lookalike_column(names: [Text], kind: FileKind) -> Text? {
     column => names.any(name => name != column and heading_key(name) == column)
   )
   "a heading has a no-break space or an invisible character, so retype {meant}"
-}
-
-// The mistake in a file whose last line has no line end.
-pub fn cut_short(text: Str) -> Mistake {
-  Mistake {
-    line: start_of_last_row(text),
-    message: "the file may be cut short: {line_ends_message}, and its last one doesn't",
-  }
-}
-
-// It's above the last line if one of the row's cells has a line break.
-fn start_of_last_row(text: Str) -> Int {
-  last_line = text.count("\n") + 1
-  var reader = csv.reader(text, ',')
-  loop {
-    has_row = reader.next() catch e {
-      is_last_row = e.kind is :unclosed_quote or e.line == last_line
-      return if is_last_row { reader.line } else { last_line }
-    }
-
-    if not has_row { return reader.line }
-  }
 }
 
 pub fn next_row(edit rows: Rows) -> Bool {
