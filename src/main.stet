@@ -3,14 +3,11 @@ import cli
 import io
 import settings
 import system
-import time { Date }
-import ./inputs
-import ./inputs/row_reader { Mistake, NotUtf8 }
-import ./inputs/specs
+import ./input_files { BadInput, read_loans, read_schedule }
 import ./letter { Letterhead }
 import ./listing { Entry }
 import ./options { Options }
-import ./rates { Schedule, has_pool_rates, terms_in_force }
+import ./rates { Schedule, has_pool_rates }
 import ./relay { Delivery, Login, Relay }
 import ./statement { Loans, Statement, are_by_id, follows, is_true_reason, reconciles }
 
@@ -18,13 +15,8 @@ const exit_held: u8 = 1
 const exit_bad_input: u8 = 2
 const exit_not_mailed: u8 = 3
 
-type BadInput { message: Text }
 type ListLost { message: Text }
 type Tally { mailed: Int = 0, unsent: Int = 0, unsure: Int = 0 }
-
-// Two names are for one file if they share either of these. Replacing a file keeps its real path,
-// and a hard link has the same inode.
-type Identity = real_path(Text) | inode(device: Int, number: Int)
 
 // The only way out to the network is with a Statement, and every Statement reconciles.
 claim never uses network except [mail_statement]
@@ -58,25 +50,6 @@ fn report(exit_code: u8, message: Str) -> u8 {
   io.report(exit_code, "pool-statements: {system.unquoted_line(message)}")
 }
 
-// The list is the only record of who was mailed, so the run stops if it can't be written.
-fn list(line: Str) {
-  claim if succeeds { io.printed() == "{line}\n".bytes }
-
-  io.write_stdout("{line}\n") catch e {
-    fail ListLost { message: "stopped, since this line couldn't be listed ({e}): {line}" }
-  }
-}
-
-fn list_entry(entry: Entry) {
-  claim if succeeds { io.printed() == "{entry.line()}\n".bytes }
-
-  list(entry.line())
-}
-
-spec fn is_as_asked(statement: Statement, options: Options, schedule: Schedule) -> Bool {
-  statement.month == options.month and follows(statement, schedule)
-}
-
 fn run(options: Options) -> u8 {
   // The loans in the analyst's files, or those that --only names, are issued once.
   claim issue_all.calls.size <= 1
@@ -104,6 +77,43 @@ fn run(options: Options) -> u8 {
   loans = read_loans(options)
   schedule = read_schedule(options, loans)
   issue_all(select(loans, options.only), schedule, options, relay)
+}
+
+fn read_login(options: Options) -> Login? {
+  user = settings.text("SMTP_USER") catch e { fail BadInput { message: "{e}" } }
+  match (user, settings.secret("SMTP_PASSWORD")) {
+    (none, none) => none
+    (some(name), some(password)) => {
+      if options.security is :plain {
+        fail BadInput { message: "SMTP_PASSWORD is never sent with --security plain" }
+      }
+
+      Login { user: "{name}", password }
+    }
+    else => fail BadInput { message: "set both SMTP_USER and SMTP_PASSWORD, or neither" }
+  }
+}
+
+// With no ids, selects every loan.
+spec fn are_selected(selected: Loans, loans: Loans, ids: [Text]) -> Bool {
+  every id: Text {
+    selected.get(id) == if ids.is_empty() or ids.has(id) { loans.get(id) } else { none }
+  }
+}
+
+fn select(take loans: Loans, ids: [Text]) -> Loans {
+  claim if succeeds { are_selected(result, old loans, ids) }
+
+  if ids.first_where(id => not loans.has(id)) is some(unknown) {
+    fail BadInput { message: "--only: subsidiary \"{unknown}\" isn't in the balances file" }
+  }
+
+  if not ids.is_empty() { loans.retain((id, _) => ids.has(id)) }
+  loans
+}
+
+spec fn is_as_asked(statement: Statement, options: Options, schedule: Schedule) -> Bool {
+  statement.month == options.month and follows(statement, schedule)
 }
 
 spec fn is_listed(id: Str) -> Bool {
@@ -203,195 +213,6 @@ fn issue_all(loans: Loans, schedule: Schedule, options: Options, relay: Relay) -
   if held > 0 { exit_held } else { 0 }
 }
 
-fn read_login(options: Options) -> Login? {
-  user = settings.text("SMTP_USER") catch e { fail BadInput { message: "{e}" } }
-  match (user, settings.secret("SMTP_PASSWORD")) {
-    (none, none) => none
-    (some(name), some(password)) => {
-      if options.security is :plain {
-        fail BadInput { message: "SMTP_PASSWORD is never sent with --security plain" }
-      }
-
-      Login { user: "{name}", password }
-    }
-    else => fail BadInput { message: "set both SMTP_USER and SMTP_PASSWORD, or neither" }
-  }
-}
-
-// Whether these are all the bytes that a read of the file gave, and no line of them broke off.
-spec fn was_read_as(file: cli.File, text: [u8]) -> Bool {
-  (any io.read(path, _) returned found { path == file.path() and found == text })
-    and not specs.ends_mid_line(text)
-}
-
-// Whether the file was read as this text, which keeps the rules of a sweep file.
-spec fn is_sweep_file(file: cli.File, text: [u8], currency: [u8]) -> Bool {
-  was_read_as(file, text) and specs.has_only_currency(text, currency) and specs.are_rows_lines(text)
-}
-
-// Whether no text that has sweeps comes twice.
-spec fn has_no_copies(texts: [List<u8>]) -> Bool {
-  every later in 0..texts.size {
-    every earlier in 0..later {
-      texts[earlier] != texts[later] or specs.rows_in(texts[later]).is_empty()
-    }
-  }
-}
-
-fn read_loans(options: Options) -> Loans {
-  claim if succeeds {
-    any io.read(_, _) returned balances {
-      was_read_as(options.balances, balances) and any texts: List<List<u8>> {
-        texts.size == options.sweeps.size
-          and (every at, file in options.sweeps {
-            is_sweep_file(file, texts[at], options.currency)
-          })
-          and specs.are_loans_in(result, balances, texts)
-          and has_no_copies(texts)
-      }
-    }
-  }
-
-  claim if succeeds { are_by_id(result) }
-
-  // These come before any reading, since a replaced file's inode may go to another file.
-  inodes = options.sweeps.map(file => inode_of(file))
-
-  var loans = read_file(options.balances, text => inputs.read_balances(text))
-
-  // Each gives the name of an earlier sweep file.
-  var with_sweeps = Map<Identity, Text>(), without_sweeps = Map<Identity, Text>()
-  var by_text = Map<List<u8>, Text>()
-  spec var done: List<List<u8>> = []
-  for at, file in options.sweeps {
-    invariant are_by_id(loans) and done.size == at
-    invariant every earlier in 0..at {
-      is_sweep_file(options.sweeps[earlier], done[earlier], options.currency)
-    }
-
-    invariant any io.read(_, _) returned balances {
-      was_read_as(options.balances, balances) and specs.are_loans_in(loans, balances, done)
-    }
-
-    invariant has_no_copies(done)
-    invariant every text in done {
-      specs.rows_in(text).is_empty() or any known, _ in by_text { known == text }
-    }
-
-    identities = [inodes[at], real_path_of(file)].filter_map(identity => identity)
-    refuse_repeat(file, identities, with_sweeps)
-
-    (has_sweeps, text) =
-      read_file(file, text => (inputs.add_sweeps(edit loans, text, options.currency), text))
-    spec done = done + [text]
-
-    if has_sweeps {
-      refuse_repeat(file, identities, without_sweeps)
-      if by_text.get(text) is some(earlier) { fail given_twice(file, earlier) }
-      by_text[text] = file.text()
-    }
-
-    edit names = if has_sweeps { with_sweeps } else { without_sweeps }
-    for identity in identities { names[identity] = file.text() }
-  }
-
-  loans
-}
-
-// It's none for a file that can't be reached, which reading it then reports in its turn.
-fn inode_of(file: cli.File) -> Identity? {
-  stat = io.stat(file.path()) catch _ { return none }
-  stat.map(found => Identity.inode(found.device, found.inode))
-}
-
-// It's none for such a file too, and for a pipe that has no path.
-fn real_path_of(file: cli.File) -> Identity? {
-  path = io.real_path(file.path()) catch _ { return none }
-  :real_path(path)
-}
-
-fn refuse_repeat(file: cli.File, identities: [Identity], names: Map<Identity, Text>) {
-  for identity in identities {
-    if names.get(identity) is some(earlier) { fail given_twice(file, earlier) }
-  }
-}
-
-fn given_twice(file: cli.File, earlier: Str) -> BadInput {
-  BadInput { message: "{file.text()}: already given as {earlier}, so its sweeps would count twice" }
-}
-
-fn read_schedule(options: Options, loans: Loans) -> Schedule {
-  claim if succeeds { has_pool_rates(result, options.month.first_day()) }
-  claim if succeeds { result.days_in_year == options.day_count }
-  claim if succeeds and options.rates is some(file) {
-    any io.read(_, _) returned text {
-      was_read_as(file, text)
-        and specs.are_changes_in(result.changes, text)
-        and specs.are_rows_lines(text)
-    }
-  }
-
-  claim if options.rates is none { succeeds and has_given_rates(result, options) }
-
-  first_day = options.month.first_day()
-  file = options.rates
-    else return Schedule.flat(options.terms() else panic("both rates are given"), first_day)
-
-  schedule = Schedule(read_file(file, text => inputs.read_rates(text, loans)), options.day_count)
-  if not schedule.covers(first_day) {
-    fail BadInput {
-      message: "{file.text()}: no pool row is in force on {first_day}, the month's first day",
-    }
-  }
-
-  schedule
-}
-
-// Whether everyone has the command line's two rates, from the month's first day on.
-spec fn has_given_rates(schedule: Schedule, options: Options) -> Bool {
-  opaque
-  every id: Text {
-    every date: Date {
-      if options.month.first_day() <= date {
-        terms_in_force(schedule, id, date) is some(terms)
-          and options.lending_rate?.percent == terms.lending
-          and options.borrowing_rate?.percent == terms.borrowing
-      }
-    }
-  }
-}
-
-// Hands the file's bytes to `parse`, and puts the file's name on any mistake.
-fn read_file<T: Owned>(file: cli.File, parse: fn(take List<u8>) -> T fails Mistake | NotUtf8) -> T {
-  parse(io.read(file.path())) catch e {
-    message = match e {
-      io.Error(unreadable) => "{unreadable.unquoted()}"
-      NotUtf8(_) => "{io.error(file.path(), :not_utf8).unquoted()}"
-      Mistake(mistake) => "{file.text()}, line {mistake.line}: {mistake.message}"
-    }
-
-    fail BadInput { message }
-  }
-}
-
-// With no ids, selects every loan.
-spec fn are_selected(selected: Loans, loans: Loans, ids: [Text]) -> Bool {
-  every id: Text {
-    selected.get(id) == if ids.is_empty() or ids.has(id) { loans.get(id) } else { none }
-  }
-}
-
-fn select(take loans: Loans, ids: [Text]) -> Loans {
-  claim if succeeds { are_selected(result, old loans, ids) }
-
-  if ids.first_where(id => not loans.has(id)) is some(unknown) {
-    fail BadInput { message: "--only: subsidiary \"{unknown}\" isn't in the balances file" }
-  }
-
-  if not ids.is_empty() { loans.retain((id, _) => ids.has(id)) }
-  loans
-}
-
 spec fn are_distinct(statements: [Statement]) -> Bool {
   opaque
   every later in 0..statements.size {
@@ -488,4 +309,19 @@ fn mail_statement(statement: Statement, letterhead: Letterhead, relay: Relay) ->
   claim never uses network except [Relay.deliver]
 
   relay.deliver(letter.compose(statement, letterhead))
+}
+
+fn list_entry(entry: Entry) {
+  claim if succeeds { io.printed() == "{entry.line()}\n".bytes }
+
+  list(entry.line())
+}
+
+// The list is the only record of who was mailed, so the run stops if it can't be written.
+fn list(line: Str) {
+  claim if succeeds { io.printed() == "{line}\n".bytes }
+
+  io.write_stdout("{line}\n") catch e {
+    fail ListLost { message: "stopped, since this line couldn't be listed ({e}): {line}" }
+  }
 }
