@@ -5,16 +5,10 @@ import time { Date }
 import ./inputs
 import ./inputs/row_reader { Mistake, NotUtf8 }
 import ./inputs/specs
-import ./options { Options }
+import ./options { BadInput, Options }
 import ./rates { Schedule, has_pool_rates, terms_in_force }
+import ./repeats { RepeatCheck }
 import ./statement { Loans, are_by_id }
-
-// An option or a file has a mistake, so nothing is mailed.
-pub data BadInput { message: Text }
-
-// Two names are for one file if they share either of these. Replacing a file keeps its real path,
-// and a hard link has the same inode.
-type Identity = real_path(Text) | inode(device: Int, number: Int)
 
 pub fn read_loans(options: Options) -> Loans {
   claim if succeeds {
@@ -32,14 +26,8 @@ pub fn read_loans(options: Options) -> Loans {
 
   claim if succeeds { are_by_id(result) }
 
-  // These come before any reading, since a replaced file's inode may go to another file.
-  inodes = options.sweeps.map(file => inode_of(file))
-
+  var repeats = RepeatCheck(options.sweeps)
   var loans = read_file(options.balances, text => inputs.read_balances(text))
-
-  // Each gives the name of an earlier sweep file.
-  var with_sweeps = Map<Identity, Text>(), without_sweeps = Map<Identity, Text>()
-  var by_text = Map<List<u8>, Text>()
   spec var done: List<List<u8>> = []
   for at, file in options.sweeps {
     invariant are_by_id(loans) and done.size == at
@@ -52,25 +40,15 @@ pub fn read_loans(options: Options) -> Loans {
     }
 
     invariant has_no_copies(done)
-    invariant every text in done {
-      specs.rows_in(text).is_empty() or any known, _ in by_text { known == text }
-    }
+    invariant every text in done { specs.rows_in(text).is_empty() or repeats.has_counted(text) }
 
-    identities = [inodes[at], real_path_of(file)].filter_map(identity => identity)
-    refuse_repeat(file, identities, with_sweeps)
+    turn = repeats.before_reading(at, file)
 
+    // The text is handed back, so that it can be compared with later files without being copied.
     (has_sweeps, text) =
       read_file(file, text => (inputs.add_sweeps(edit loans, text, options.currency), text))
     spec done = done + [text]
-
-    if has_sweeps {
-      refuse_repeat(file, identities, without_sweeps)
-      if by_text.get(text) is some(earlier) { fail given_twice(file, earlier) }
-      by_text[text] = file.text()
-    }
-
-    edit names = if has_sweeps { with_sweeps } else { without_sweeps }
-    for identity in identities { names[identity] = file.text() }
+    repeats.after_reading(turn, text, has_sweeps)
   }
 
   loans
@@ -94,28 +72,6 @@ spec fn has_no_copies(texts: [List<u8>]) -> Bool {
       texts[earlier] != texts[later] or specs.rows_in(texts[later]).is_empty()
     }
   }
-}
-
-// It's none for a file that can't be reached, which reading it then reports in its turn.
-fn inode_of(file: cli.File) -> Identity? {
-  stat = io.stat(file.path()) catch _ { return none }
-  stat.map(found => Identity.inode(found.device, found.inode))
-}
-
-// It's none for such a file too, and for a pipe that has no path.
-fn real_path_of(file: cli.File) -> Identity? {
-  path = io.real_path(file.path()) catch _ { return none }
-  :real_path(path)
-}
-
-fn refuse_repeat(file: cli.File, identities: [Identity], names: Map<Identity, Text>) {
-  for identity in identities {
-    if names.get(identity) is some(earlier) { fail given_twice(file, earlier) }
-  }
-}
-
-fn given_twice(file: cli.File, earlier: Str) -> BadInput {
-  BadInput { message: "{file.text()}: already given as {earlier}, so its sweeps would count twice" }
 }
 
 pub fn read_schedule(options: Options, loans: Loans) -> Schedule {

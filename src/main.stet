@@ -3,10 +3,10 @@ import cli
 import io
 import settings
 import system
-import ./input_files { BadInput, read_loans, read_schedule }
+import ./input_files { read_loans, read_schedule }
 import ./letter { Letterhead }
 import ./listing { Entry }
-import ./options { Options }
+import ./options { BadInput, Options }
 import ./rates { Schedule, has_pool_rates }
 import ./relay { Delivery, Login, Relay }
 import ./statement { Loans, Statement, are_by_id, follows, is_true_reason, reconciles }

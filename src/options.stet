@@ -30,6 +30,9 @@ pub data Options {
 
 pub type SweepFiles = List<cli.File> where it.size > 0
 
+// An option, or a file that it names, has a mistake. Nothing is mailed.
+pub data BadInput { message: Text }
+
 pub Options is cli.Cli {
   month as "--month YYYY-MM",
   lending_rate as "--lending-rate RATE",
