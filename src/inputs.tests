@@ -1,9 +1,12 @@
+import ./inputs/file_kinds { FileKind }
 import ./inputs/row_reader { Mistake }
 import ./interest { Money }
 import ./samples { alpha, change, rates_header, sweep }
 
-const header = "subsidiary,name,contact,opening,closing\n"
+const balances_header = "subsidiary,name,contact,opening,closing\n"
 const alpha_row = "DE01,Alpha GmbH,ann@alpha.example,10000,\n"
+const alpha_balances = "{balances_header}{alpha_row}"
+const alpha_and_beta = "{alpha_balances}FR01,Beta,bob@beta.example,5,\n"
 
 fn read_both(balances: Str, sweeps: Str) -> Loans {
   var loans = read_balances(balances)
@@ -11,9 +14,19 @@ fn read_both(balances: Str, sweeps: Str) -> Loans {
   loans
 }
 
-// Returns the mistake that the files are refused for.
-fn refusal(balances: Str, sweeps: Str = "subsidiary,date,amount\n") -> Text {
-  _ = read_both(balances, sweeps) catch Mistake(e) { return "{e.line}: {e.message}" }
+// Returns the mistake that the file is refused for, or "accepted". Sweeps and rates are for the
+// loans in `balances`.
+fn refusal(kind: FileKind, text: Str, balances: Str = alpha_balances) -> Text {
+  {
+    match kind {
+      :balances => _ = read_balances(text)
+      :sweeps => _ = read_both(balances, text)
+      :rates => _ = read_rates(text, read_balances(balances))
+    }
+  } catch Mistake(e) {
+    return "{e.line}: {e.message}"
+  }
+
   "accepted"
 }
 
@@ -33,8 +46,10 @@ test "reads files as a spreadsheet saves them, with the columns in any order" {
 }
 
 test "empty rows are skipped" {
-  loans =
-    read_both("{header},,,,\n{alpha_row}", "subsidiary,date,amount\n,,\nDE01,2027-02-01,1\n, ,\n")
+  loans = read_both(
+    "{balances_header},,,,\n{alpha_row}",
+    "subsidiary,date,amount\n,,\nDE01,2027-02-01,1\n, ,\n",
+  )
   expect loans.values().map(loan => loan.sweeps.size) == [1]
 }
 
@@ -45,7 +60,7 @@ test "an empty row or an extra column doesn't stop the run" {
     ",,\nsubsidiary,date,amount\nDE01,2027-02-01,1\n",
     "subsidiary,date,amount,ref,ref\nDE01,2027-02-01,1,a,b\n",
   )
-  expect refusal("{header}{alpha_row}", sweeps) == "accepted"
+  expect refusal(:sweeps, sweeps) == "accepted"
 }
 
 data EmptyRow { above: u8, commas: u8, has_spaces: Bool }
@@ -60,7 +75,11 @@ fn with_empty_rows(take lines: List<Text>, empty_rows: [EmptyRow]) -> Text {
 }
 
 test "empty rows and other columns change nothing" (empty_rows: List<EmptyRow>, others: List<u8>) {
-  balances: List<Text> = [header.trim(), alpha_row.trim(), "FR01,Beta,bob@beta.example,5,6"]
+  balances: List<Text> = [
+    balances_header.trim(),
+    alpha_row.trim(),
+    "FR01,Beta,bob@beta.example,5,6",
+  ]
   var sweeps: List<Text> = ["subsidiary,date,amount", "DE01,2027-02-01,1", "FR01,2027-02-02,2"]
   for other in others {
     // Each goes on the left or the right, and has its heading in every cell.
@@ -84,61 +103,93 @@ test "a file is refused if it's unclear which cell is meant" {
     ("subsidiary,date,amount\n,,\nTotal", 3),
     ("subsidiary,date,amount,Amount\nDE01,2027-02-01,1,2", 1),
   )
-  expect refusal("{header}{alpha_row}", "{sweeps}\n").starts_with("{line}: ")
-  expect refusal("{header.trim()},closing\nA,A,a@a.example,1,,2\n").starts_with("1: ")
+  expect refusal(:sweeps, "{sweeps}\n").starts_with("{line}: ")
+  expect refusal(:balances, "{balances_header.trim()},closing\nA,A,a@a.example,1,,2\n")
+    .starts_with("1: ")
 }
 
 test "a closing balance may be blank, and zero isn't blank" {
-  loans = read_balances("{header}{alpha_row}FR01,Beta,bob@beta.example,5,0\n")
+  loans = read_balances("{alpha_balances}FR01,Beta,bob@beta.example,5,0\n")
   expect loans.values().map(loan => loan.booked_closing) == [none, some(Money(0))]
 }
 
 test "a mistake in the balances names its line" {
-  expect refusal("") == "1: there is no column \"subsidiary\""
-  expect refusal(header) == "1: there are no subsidiaries"
-  expect refusal("subsidiary,name,contact,opening,closng\n") == "1: unknown column \"closng\""
-  expect refusal("{header}{alpha_row}{alpha_row}") == "3: subsidiary \"DE01\" is listed twice"
-  expect refusal("{header},A,a@a.example,1,\n") == "2: subsidiary \"\" isn't one line of text"
-  expect refusal("{header}A,\"a\nb\",a@a.example,1,\n") == "2: name \"a\nb\" isn't one line of text"
-  expect refusal("{header}A,A,a@a.example;b@b.example,1,\n")
+  expect refusal(:balances, "") == "1: there is no column \"subsidiary\""
+  expect refusal(:balances, balances_header) == "1: there are no subsidiaries"
+  expect refusal(:balances, "subsidiary,name,contact,opening,closng\n")
+    == "1: unknown column \"closng\""
+  expect refusal(:balances, "{alpha_balances}{alpha_row}")
+    == "3: subsidiary \"DE01\" is listed twice"
+  expect refusal(:balances, "{balances_header},A,a@a.example,1,\n")
+    == "2: subsidiary \"\" isn't one line of text"
+  expect refusal(:balances, "{balances_header}A,\"a\nb\",a@a.example,1,\n")
+    == "2: name \"a\nb\" isn't one line of text"
+  expect refusal(:balances, "{balances_header}A,A,a@a.example;b@b.example,1,\n")
     == "2: contact \"a@a.example;b@b.example\" isn't one email address"
-  expect refusal("{header}A,A,a@a.example,1,n/a\n")
+  expect refusal(:balances, "{balances_header}A,A,a@a.example,1,n/a\n")
     .starts_with("2: closing \"n/a\" isn't an amount")
-  expect refusal("subsidiary,name,contact,opening,Opening\nA,A,a@a.example,1,2\n")
+  expect refusal(:balances, "subsidiary,name,contact,opening,Opening\nA,A,a@a.example,1,2\n")
     .starts_with("1: ")
 }
 
 test "a no-break space doesn't hide a subsidiary that's listed twice" {
-  expect refusal("{header}{alpha_row}DE01\u{a0},Alpha GmbH,ann@alpha.example,10000,\n")
+  expect refusal(:balances, "{alpha_balances}DE01\u{a0},Alpha GmbH,ann@alpha.example,10000,\n")
     == "3: subsidiary \"DE01\u{a0}\" is listed twice"
 }
 
-table Unseen       | text: Str {
-  space            | " "
-  no_break_space   | "\u{a0}"
-  narrow_space     | "\u{202f}"
-  wide_space       | "\u{3000}"
-  zero_width_space | "\u{200b}"
-  soft_hyphen      | "\u{ad}"
-  byte_order_mark  | "\u{feff}"
+// Each leaves no mark. The columns say whether it's dropped from an id's edge, and inside a
+// heading.
+table Invisible  | text: Str   | is_dropped_from_id: Bool | is_dropped_from_heading: Bool {
+  space          | " "         | true                     | false
+  no_break_space | "\u{a0}"    | true                     | true
+  figure_space   | "\u{2007}"  | true                     | true
+  narrow_space   | "\u{202f}"  | true                     | true
+  hair_space     | "\u{200a}"  | true                     | true
+  wide_space     | "\u{3000}"  | true                     | true
+  zero_width     | "\u{200b}"  | true                     | true
+  word_joiner    | "\u{2060}"  | true                     | true
+  order_mark     | "\u{feff}"  | true                     | true
+  soft_hyphen    | "\u{ad}"    | true                     | true
+  selector       | "\u{fe0f}"  | true                     | true
+  filler         | "\u{3164}"  | true                     | true
+  tag            | "\u{e0041}" | true                     | true
+  direction_mark | "\u{200e}"  | false                    | true
+  anchor         | "\u{fff9}"  | false                    | true
+  blank_braille  | "\u{2800}"  | false                    | true
+  null           | "\u{0}"     | false                    | true
+  delete         | "\u{7f}"    | false                    | true
+  next_line      | "\u{85}"    | false                    | true
 }
 
-type Padding = List<Unseen> where it.size <= 3
+test "ids and headings each drop their own invisible characters" {
+  mark = each(Invisible.all)
+  as_id = refusal(:balances, "{alpha_balances}DE01{mark.text},A,a@a.example,1,\n")
+  expect as_id.ends_with("is listed twice") == mark.is_dropped_from_id
+
+  as_heading = refusal(:sweeps, "subsidiary,date,amount,cur{mark.text}rency\n")
+  expect as_heading.ends_with("retype currency") == mark.is_dropped_from_heading
+}
+
+type BesideId = Invisible where it.is_dropped_from_id
+type Padding = List<BesideId> where it.size <= 3
 
 test "ids that read the same are one subsidiary" (before: Padding, after: Padding) {
   (left, right) = (before.map(char => char.text).join(""), after.map(char => char.text).join(""))
-  first = "{header}RÉ 1,A,a@a.example,1,\n"
+  first = "{balances_header}RÉ 1,A,a@a.example,1,\n"
   for spelling in ["RÉ 1", "ré 1", "RE\u{301} 1", "RÉ\u{a0}1", "R\u{200b}É 1"] {
-    expect refusal("{first}{left}{spelling}{right},A,a@a.example,1,\n").ends_with("is listed twice")
+    expect refusal(:balances, "{first}{left}{spelling}{right},A,a@a.example,1,\n")
+      .ends_with("is listed twice")
   }
 
   for other in ["RE 1", "RÉ 2", "RÉ 11", "RÉ-1", "R É1"] {
-    expect refusal("{first}{left}{other}{right},A,a@a.example,1,\n") == "accepted"
+    expect refusal(:balances, "{first}{left}{other}{right},A,a@a.example,1,\n") == "accepted"
   }
 
   // Nor can they hide that an id or a name is missing.
-  expect refusal("{header}{left},A,a@a.example,1,\n").ends_with("isn't one line of text")
-  expect refusal("{header}A,{right},a@a.example,1,\n").ends_with("isn't one line of text")
+  expect refusal(:balances, "{balances_header}{left},A,a@a.example,1,\n")
+    .ends_with("isn't one line of text")
+  expect refusal(:balances, "{balances_header}A,{right},a@a.example,1,\n")
+    .ends_with("isn't one line of text")
 }
 
 test "a mistake in the sweeps names its line" {
@@ -147,7 +198,7 @@ test "a mistake in the sweeps names its line" {
     ("DE01,2027-02-29,1", "date \"2027-02-29\" isn't a date such as 2027-01-31"),
     ("DE01,01/02/2027,1", "date \"01/02/2027\" isn't a date such as 2027-01-31"),
   )
-  expect refusal("{header}{alpha_row}", "subsidiary,date,amount\n{row}\n") == "2: {expected}"
+  expect refusal(:sweeps, "subsidiary,date,amount\n{row}\n") == "2: {expected}"
 }
 
 table CurrencyCell | text: Str | is_allowed: Bool {
@@ -172,20 +223,19 @@ test "sweeps are read just when all are in the run's currency" (cells: List<Curr
   }
 
   for heading in ["currency", " Currency ", "CURRENCY"] {
-    expect refusal("{header}{alpha_row}", "subsidiary,{heading},date,amount\n{rows}") == expected
+    expect refusal(:sweeps, "subsidiary,{heading},date,amount\n{rows}") == expected
   }
 
-  expect refusal("{header}{alpha_row}", "subsidiary,ccy,date,amount\n{rows}") == "accepted"
+  expect refusal(:sweeps, "subsidiary,ccy,date,amount\n{rows}") == "accepted"
 }
 
 test "an amount is never rounded, guessed or cut at a comma" {
   text = each("", "-", "0.005", "4.00638E+11", "\"1,000\"", "1,000", "(5)", "92233720368547758.08")
-  expect refusal("{header}{alpha_row}", "subsidiary,date,amount\nDE01,2027-02-01,{text}\n")
-    .starts_with("2: ")
+  expect refusal(:sweeps, "subsidiary,date,amount\nDE01,2027-02-01,{text}\n").starts_with("2: ")
 }
 
 test "a point between thousands isn't taken for a decimal point" {
-  expect refusal("{header}{alpha_row}", "subsidiary,date,amount\nDE01,2027-02-01,-15.000\n")
+  expect refusal(:sweeps, "subsidiary,date,amount\nDE01,2027-02-01,-15.000\n")
     .starts_with("2: amount \"-15.000\" isn't an amount")
 }
 
@@ -208,7 +258,7 @@ test "however an amount is written, it's read right or refused" (cents: i16, zer
     for has_cents in [true, false] {
       text = "\"{written(money, thousands, point, has_cents)}\""
       loans = read_both(
-        "{header}A,A,a@a.example,{text},{text}\n",
+        "{balances_header}A,A,a@a.example,{text},{text}\n",
         "subsidiary,date,amount\nA,2027-02-01,{text}\n",
       ) catch _ {
         expect (thousands, point) != ("", ".")
@@ -227,7 +277,7 @@ test "each sweep goes to its own loan, once" (rows: List<(Bool, Money)>) {
     text.add("{if is_alpha { "DE01" } else { "FR01" }},2027-02-01,{money}\n")
   }
 
-  for id, loan in read_both("{header}{alpha_row}FR01,Beta,bob@beta.example,5,\n", text) {
+  for id, loan in read_both(alpha_and_beta, text) {
     own = rows.filter(row => row.0 == (id == "DE01"))
     expect loan.sweeps == own.map(row => sweep("2027-02-01", row.1))
   }
@@ -260,7 +310,7 @@ test "each line is one sweep on its own loan, or the file is refused for a stray
   })
 
   loans = read_both(
-    "{header}{alpha_row}FR01,Beta,bob@beta.example,5,\n",
+    alpha_and_beta,
     with_empty_rows(texts, empty_rows).replace("\n", line_end),
   ) catch _ {
     expect rows.any(row => row.1.is_stray)
@@ -282,18 +332,18 @@ test "a line break in any cell of the sweep file is refused, at the line where i
     "DE01,\"2027-02-01,1,\nDE01,2027-02-01,1,\"",  // The row is too narrow as well.
     ",,,\"\n\"",                                   // Neither of these lines is an empty row.
   )
-  expect refusal("{header}{alpha_row}", "subsidiary,date,amount,memo\n\n,,,\n{row}\n")
+  expect refusal(:sweeps, "subsidiary,date,amount,memo\n\n,,,\n{row}\n")
     == "4: a cell has a line break, so a quote may be stray"
 }
 
 test "two stray quotes in the balances file don't put one subsidiary's figures in another's name" {
   balances = "subsidiary,contact,opening,name\n"
     + "DE01,ann@alpha.example,10000.00,\"\nFR01,bob@beta.example,-20000.00,\"\n"
-  expect refusal(balances) == "2: a cell has a line break, so a quote may be stray"
+  expect refusal(:balances, balances) == "2: a cell has a line break, so a quote may be stray"
 }
 
 test "a line break at the edge of a name is trimmed, if it can't be hiding a row" {
-  loans = read_balances("{header}DE01,\"Alpha, Inc.\n\",ann@alpha.example,1,\n")
+  loans = read_balances("{balances_header}DE01,\"Alpha, Inc.\n\",ann@alpha.example,1,\n")
   expect loans.values().map(loan => loan.name) == ["Alpha, Inc."]
 }
 
@@ -302,7 +352,7 @@ test "wherever two quotes fall in the balances file, each line is one loan or th
   turn = each(0..5)
   (keeps_first, keeps_second) = (each(true, false), each(true, false))
   lines = [
-    header.trim(),
+    balances_header.trim(),
     "A,Alpha,a@a.example,1,",
     "B,Beta,b@b.example,2,3",
     "C,Gamma,c@c.example,4,",
@@ -331,29 +381,26 @@ test "wherever two quotes fall in the balances file, each line is one loan or th
   }
 }
 
-test "damaged files are read or refused, without a panic" (position: u16, new_byte: u8?) {
-  var both = copy "{header}{alpha_row}|subsidiary,date,amount\nDE01,2027-02-01,\"-1.50\"\n".bytes
-  index = Int(position) % both.size
-  if new_byte is some(byte) { both[index] = byte } else { both.truncate(index) }
+fn damaged(text: Str, position: u16, new_byte: u8?) -> Text {
+  var bytes = copy text.bytes
+  index = Int(position) % bytes.size
+  if new_byte is some(byte) { bytes[index] = byte } else { bytes.truncate(index) }
 
-  text = both.utf8_lossy()
-  (balances, sweeps) = text.cut('|')
-  _ = refusal(balances, sweeps else "")
+  bytes.utf8_lossy()
 }
 
-fn alphas_rates(text: Str) -> List<Change> {
-  read_rates(text, read_balances("{header}{alpha_row}"))
-}
-
-fn rates_refusal(text: Str) -> Text {
-  _ = alphas_rates(text) catch Mistake(e) { return "{e.line}: {e.message}" }
-  "accepted"
+test "a damaged file is read or refused, without a panic" (position: u16, new_byte: u8?) {
+  sweeps = "subsidiary,date,amount\nDE01,2027-02-01,\"-1.50\"\n"
+  rates = "{rates_header},2027-02-01,1%,-2%\nDE01,2027-02-01,pool,pool+1.5%\n"
+  _ = refusal(:sweeps, sweeps, balances: damaged(alpha_balances, position, new_byte))
+  _ = refusal(:sweeps, damaged(sweeps, position, new_byte))
+  _ = refusal(:rates, damaged(rates, position, new_byte))
 }
 
 test "reads the rates as a spreadsheet saves them, with the columns in any order" {
   text = "\u{feff},,\r\n Borrowing ,FROM,lending,subsidiary\r\n7.2%,2027-02-01,-3.6%, \r\n\r\n"
     + " Pool-0.5% ,\"2027-02-01\",1%, DE01 \r\n, ,,\r\n"
-  expect alphas_rates(text) == [
+  expect read_rates(text, read_balances(alpha_balances)) == [
     change(the_pool, "2027-02-01", :fixed(-3.6), :fixed(7.2)),
     change("DE01", "2027-02-01", :fixed(1), :pool_plus(-0.5)),
   ]
@@ -376,45 +423,23 @@ test "a mistake in the rates names its line, whatever the row's date" {
     (",{from},1%,2%,", "a row has a different number of cells than the header"),
     ("\"\n\",{from},1%,2%", "a cell has a line break, so a quote may be stray"),
   )
-  expect rates_refusal("{rates_header},2027-01-01,1%,2%\n\n{row}\n") == "4: {expected}"
+  expect refusal(:rates, "{rates_header},2027-01-01,1%,2%\n\n{row}\n") == "4: {expected}"
 }
 
 test "a second row for one date is refused, even if it agrees" {
   rows = "{rates_header},2026-05-01,1%,2%\nDE01,2026-05-01,1%,2%\n,2026-06-01,1%,2%\n"
-  expect rates_refusal(rows) == "accepted"
-  expect rates_refusal("{rows} ,2026-05-01,1%,2%\n") == "5: the pool has two rows from 2026-05-01"
-  expect rates_refusal("{rows}DE01,2026-05-01,pool,3%\n")
+  expect refusal(:rates, rows) == "accepted"
+  expect refusal(:rates, "{rows} ,2026-05-01,1%,2%\n") == "5: the pool has two rows from 2026-05-01"
+  expect refusal(:rates, "{rows}DE01,2026-05-01,pool,3%\n")
     == "5: subsidiary \"DE01\" has two rows from 2026-05-01"
 }
 
 test "the rates file has just its four columns" {
-  expect rates_refusal("") == "1: there is no column \"subsidiary\""
-  expect rates_refusal("subsidiary,from,lending\n") == "1: there is no column \"borrowing\""
-  expect rates_refusal("{rates_header.trim()},until\n") == "1: unknown column \"until\""
-  expect rates_refusal("{rates_header.trim()},From\n")
+  expect refusal(:rates, "") == "1: there is no column \"subsidiary\""
+  expect refusal(:rates, "subsidiary,from,lending\n") == "1: there is no column \"borrowing\""
+  expect refusal(:rates, "{rates_header.trim()},until\n") == "1: unknown column \"until\""
+  expect refusal(:rates, "{rates_header.trim()},From\n")
     == "1: there is more than one column \"from\""
-}
-
-test "a damaged rates file is read or refused, without a panic" (position: u16, new_byte: u8?) {
-  var file = copy "{rates_header},2027-02-01,1%,-2%\nDE01,2027-02-01,pool,pool+1.5%\n".bytes
-  index = Int(position) % file.size
-  if new_byte is some(byte) { file[index] = byte } else { file.truncate(index) }
-
-  _ = rates_refusal(file.utf8_lossy())
-}
-
-table FileKind | columns: Str {
-  balances     | "subsidiary,name,contact,opening"
-  sweeps       | "subsidiary,date,amount,memo"
-  rates        | "subsidiary,from,lending,borrowing"
-}
-
-fn FileKind.refusal(self, text: Str) -> Text {
-  match self {
-    :balances => refusal(text)
-    :sweeps => refusal("{header}{alpha_row}", text)
-    :rates => rates_refusal(text)
-  }
 }
 
 data Layout { is_quoted: Bool, has_cr: Bool, is_below_gap: Bool, is_tall: Bool }
@@ -423,7 +448,9 @@ data Layout { is_quoted: Bool, has_cr: Bool, is_below_gap: Bool, is_tall: Bool }
 fn FileKind.row(self, number: Int, layout: Layout) -> Text {
   from = "{(2000 + number).zero_pad(4)}-02-01"
   plain: Text = match self {
-    _ if number == 0 => @columns
+    :balances if number == 0 => "subsidiary,name,contact,opening"
+    :sweeps if number == 0 => "subsidiary,date,amount,memo"
+    :rates if number == 0 => "subsidiary,from,lending,borrowing"
     :balances => "S{number},Bêta,bob@beta.example,-20000.00"
     :sweeps => "DE01,{from},-15000.00,5 €"
     :rates => "DE01,{from},2%,pool+1.8%"
@@ -465,7 +492,7 @@ test "whatever is wrong with one row, the message gives the line on which it beg
     row = kind.row(above.size, layout)
     after = layout.line_end() + kind.rows(above.size + 1, below)
     has_rows = above.size + below.size > 0
-    if has_rows { expect kind.refusal("{before}{row}{after}") == "accepted" }
+    if has_rows { expect refusal(kind, "{before}{row}{after}") == "accepted" }
 
     for at in 0..=row.size {
       // A position inside a character has no slices.
@@ -476,7 +503,7 @@ test "whatever is wrong with one row, the message gives the line on which it beg
         // This closes the cell and ends the row, so the next line does begin another.
         if damage.ends_with("\"") and row[at..].starts_with("\n") { continue }
 
-        message = kind.refusal("{before}{left}{damage}{row[at..]}{after}")
+        message = refusal(kind, "{before}{left}{damage}{row[at..]}{after}")
         if has_rows and message != "accepted" {
           expect message.starts_with("{before.count("\n") + 1}: ")
         }
@@ -502,38 +529,19 @@ test "no row that broke off is read, and the message gives the line on which it 
         "the file may be cut short"
       }
 
-      expect kind.refusal("{before}{kept}").starts_with("{before.count("\n") + 1}: {reason}")
+      expect refusal(kind, "{before}{kept}").starts_with("{before.count("\n") + 1}: {reason}")
     }
   }
 }
 
 test "a file that's cut short is reported as that, whatever is wrong further up" {
   row = each("DE01,2027-02-30,1,", "DE01,2027-02-01,1,5\" disk")
-  expect refusal("{header}{alpha_row}", "subsidiary,date,amount,memo\n{row}\nDE01,2027-02-01,1,")
+  expect refusal(:sweeps, "subsidiary,date,amount,memo\n{row}\nDE01,2027-02-01,1,")
     .starts_with("3: the file may be cut short")
 }
 
-table Hidden     | text: Str {
-  no_break       | "\u{a0}"
-  figure_space   | "\u{2007}"
-  narrow_space   | "\u{202f}"
-  hair_space     | "\u{200a}"
-  zero_width     | "\u{200b}"
-  word_joiner    | "\u{2060}"
-  order_mark     | "\u{feff}"
-  soft_hyphen    | "\u{ad}"
-  direction_mark | "\u{200e}"
-  selector       | "\u{fe0f}"
-  filler         | "\u{3164}"
-  tag            | "\u{e0041}"
-  anchor         | "\u{fff9}"
-  blank_braille  | "\u{2800}"
-  null           | "\u{0}"
-  delete         | "\u{7f}"
-  next_line      | "\u{85}"
-}
-
-type Insertions = List<(u8, Hidden)> where 1 <= it.size <= 4
+type InHeading = Invisible where it.is_dropped_from_heading
+type Insertions = List<(u8, InHeading)> where 1 <= it.size <= 4
 
 fn with_hidden(heading: Str, insertions: Insertions) -> Text {
   var parts = heading.char_list().map(char => "{char}")
@@ -546,13 +554,13 @@ test "no column is ignored if its heading looks like currency" (insertions: Inse
   sweeps_with = each("\nsubsidiary,date,amount,#\n", "\n#,currency,subsidiary,date,amount\n")
   for heading in ["currency", "CURRENCY", " Currency "] {
     text = sweeps_with.replace("#", with_hidden(heading, insertions))
-    message = refusal("{header}{alpha_row}", text)
+    message = refusal(:sweeps, text)
     expect message.starts_with("2: ") and message.ends_with("retype currency")
   }
 
   for heading in ["ccy", "", "cur rency", "currency 2", "currencies", "cürrency", "currency*"] {
     text = sweeps_with.replace("#", with_hidden(heading, insertions))
-    expect refusal("{header}{alpha_row}", text) == "accepted"
+    expect refusal(:sweeps, text) == "accepted"
   }
 }
 
@@ -581,7 +589,7 @@ test "whatever separates a file's lines, each sweep is read or the file is refus
   for separator in ["\n", "\r\n", "\r", "\u{85}", "\u{2028}", "\u{1e}", "~", " ", "", "{drawn}"] {
     for last in ["", "\n", "{separator}", "{separator}\n"] {
       text = "\n{lines.join(separator)}{last}"
-      loans = read_both("{header}{alpha_row}", text) catch Mistake(e) {
+      loans = read_both(alpha_balances, text) catch Mistake(e) {
         expect not separator.ends_with("\n") or last.is_empty()
         if separator.ends_with("\n") or separator.has('"') or separator.has('\r') { continue }
 
@@ -601,7 +609,7 @@ test "whatever separates a file's lines, each sweep is read or the file is refus
 test "a memo may hold what others use as a line end, and its heading may hold a number" {
   mark = each("\u{85}", "\u{2028}", "\u{c}", "~")
   loans = read_both(
-    "{header}{alpha_row}",
+    alpha_balances,
     "subsidiary,date,amount,memo{mark}2,as of 2027-02-28\nDE01,2027-02-01,1,a{mark}b{mark},7\n",
   )
   expect loans.values()[0].sweeps == [sweep("2027-02-01", 1)]
