@@ -3,11 +3,11 @@ import base64
 import collections
 import email
 import email.policy
-import os
 import socket
 import socketserver
-import subprocess
 import threading
+
+import program
 
 # On one connection, counted from 1, the relay says these bytes in place of a reply, and hangs up.
 Fault = collections.namedtuple("Fault", "connection stage last_words")
@@ -78,17 +78,12 @@ class Session(socketserver.BaseRequestHandler):
         raise OSError("the message broke off")
 
 
-def run(arguments, tls=None, implicit_tls=False, variables={}, fault=None):
-    """Runs the program on balances.csv and sweeps.csv, and returns its result and the relay."""
+def run(options="", tls=None, implicit_tls=False, variables={}, fault=None, **parts):
+    """Does `program.run` against a new relay, and returns its result and the relay."""
     with socketserver.ThreadingTCPServer(("127.0.0.1", 0), Session) as relay:
         relay.tls, relay.implicit_tls, relay.fault = tls, implicit_tls, fault
         relay.connections, relay.logins, relay.mails = 0, [], []
         threading.Thread(target=relay.serve_forever, args=[0.05], daemon=True).start()
-        command = f"""--balances balances.csv --sweeps sweeps.csv --currency EUR {arguments}
-            --from treasury@group.example --relay localhost:{relay.server_address[1]}"""
-        result = subprocess.run(
-            [os.environ["PROGRAM"], *command.split()],
-            env=variables, capture_output=True, text=True, timeout=300,
-        )
+        result = program.run(options, variables, port=relay.server_address[1], **parts)
         relay.shutdown()
     return result, relay

@@ -82,7 +82,7 @@ def model(opening, sweeps, pairs, month, days_in_year):
 
 
 def write_sweeps(rng, sweep_rows, other_banks):
-    """Deals the rows out to sweeps.csv and the other banks' files, and returns the options for those."""
+    """Deals the rows out to sweeps.csv and the other banks' files, and returns all their names."""
     names = ["sweeps.csv"] + [f"bank{n}.csv" for n in range(other_banks)]
     for at, name in enumerate(names):
         columns = ["subsidiary", "date", "amount"]
@@ -93,7 +93,7 @@ def write_sweeps(rng, sweep_rows, other_banks):
             writer = csv.DictWriter(file, columns, extrasaction="ignore", lineterminator="\n")
             writer.writeheader()
             writer.writerows({**row, "currency": "EUR", "memo": "ZBA, night"} for row in sweep_rows[at :: len(names)])
-    return " ".join(f"--sweeps {name}" for name in names[1:])
+    return names
 
 
 def check(month, days, days_in_year, options="", has_rates_file=False, other_banks=0):
@@ -104,10 +104,10 @@ def check(month, days, days_in_year, options="", has_rates_file=False, other_ban
         rng.shuffle(rate_rows)
         with open("rates.csv", "w", newline="") as file:
             csv.writer(file).writerows([("subsidiary", "from", "lending", "borrowing"), *rate_rows])
-        options += " --rates rates.csv"
+        rate_options = "--rates rates.csv"
     else:
         rates = {"": {f"{month}-01": (f"{LENDING}%", f"{BORROWING}%")}}
-        options += f" --lending-rate {LENDING}% --borrowing-rate {BORROWING}%"
+        rate_options = f"--lending-rate {LENDING}% --borrowing-rate {BORROWING}%"
 
     balance_rows, sweep_rows, expected, held = [], [], {}, []
     for n in range(SUBSIDIARIES):
@@ -129,10 +129,10 @@ def check(month, days, days_in_year, options="", has_rates_file=False, other_ban
     rng.shuffle(sweep_rows)
     with open("balances.csv", "w", encoding="utf-8") as file:
         file.writelines(["subsidiary,name,contact,opening,closing\n", *balance_rows])
-    options += " " + write_sweeps(rng, sweep_rows, other_banks)
+    sweep_files = write_sweeps(rng, sweep_rows, other_banks)
 
     start = time.monotonic()
-    result, relay = fake_relay.run(f"--month {month} --security plain {options}")
+    result, relay = fake_relay.run(f"--security plain {options}", month=month, sweeps=sweep_files, rates=rate_options)
     print(f"{len(sweep_rows)} sweeps and {len(relay.mails)} mails in {time.monotonic() - start:.1f} s")
 
     assert (result.returncode, result.stderr) == (1, ""), result

@@ -14,9 +14,7 @@ UNCLEAR = [b"", b"nonsense\r\n", b"45", b"451-half of a reply\r\n", b"250-yes\r\
 
 def check(stage, last_words, statuses, received):
     fault = fake_relay.Fault(2, stage, last_words)
-    result, relay = fake_relay.run(
-        "--month 2027-02 --lending-rate 1% --borrowing-rate 2% --security plain", fault=fault
-    )
+    result, relay = fake_relay.run("--security plain", fault=fault)
     *lines, totals = result.stdout.splitlines()
     statuses = statuses.split()
     mailed, unsent, unsure = (statuses.count(word) for word in ["mailed", "unsent", "unsure"])

@@ -21,26 +21,25 @@ with open("balances.csv", "w") as file:
 with open("sweeps.csv", "w") as file:
     file.write("subsidiary,date,amount\n")
 
-terms = "--month 2027-02 --lending-rate 1% --borrowing-rate 2%"
 login = {"SMTP_USER": "ann", "SMTP_PASSWORD": "right"}
 trusting = {**login, "SSL_CERT_FILE": os.path.abspath("cert.pem")}
 
 # Both kinds of TLS work, and a refused recipient doesn't hold up the next one.
 for security in ["starttls", "tls"]:
-    result, relay = fake_relay.run(f"{terms} --security {security}", tls, security == "tls", trusting)
+    result, relay = fake_relay.run(f"--security {security}", tls, security == "tls", trusting)
     assert result.returncode == 3, result
     assert result.stdout.startswith("unsent  A: the relay answered 550 no such\ufffd user\nmailed  B"), result
     assert [recipients for recipients, _ in relay.mails] == [["bob@b.example"]]
     assert relay.logins == [b"\0ann\0right"] * 2
 
 # A wrong password is tried once, and isn't printed, though the relay's refusal quotes it.
-result, relay = fake_relay.run(terms, tls, variables={**trusting, "SMTP_PASSWORD": "guess"})
+result, relay = fake_relay.run(tls=tls, variables={**trusting, "SMTP_PASSWORD": "guess"})
 assert result.returncode == 3 and "the relay answered 535" in result.stdout, result
 assert (len(relay.logins), relay.mails) == (1, [])
 assert base64.b64encode(relay.logins[0]).decode() not in result.stdout + result.stderr, result
 
 # Neither the password nor a statement goes to a relay with no TLS, or with an unknown certificate.
 for offered, reason in [(None, "doesn't offer TLS"), (tls, "TLS failed")]:
-    result, relay = fake_relay.run(terms, offered, variables=login)
+    result, relay = fake_relay.run(tls=offered, variables=login)
     assert result.returncode == 3 and reason in result.stdout, result
     assert (relay.connections, relay.logins, relay.mails) == (1, [], [])
