@@ -55,14 +55,3 @@ These are the ones that neither SPEC.md nor README.md gives.
 - The sheet shows no rate for a day whose balance is zero.
 - No mail is retried. If the relay can't be reached, or refuses TLS or the login, the remaining statements aren't tried, and are listed as unsent.
 - The password is never sent without TLS. If the login is refused, the list gives just the relay's code, since its words may quote the password.
-
-### The figures
-- A run has one currency, with cents. A year of `--day-count 365` has 365 days in leap years too.
-- Interest is on the balance after the day's sweeps, and doesn't compound within the month.
-- A subsidiary gets a statement even if it had no sweeps.
-- Two identical sweep rows both count, in one file or in two, since a subsidiary may have several bank accounts.
-
-### The files
-- Files are UTF-8 with commas. Columns come in any order and any case, cells are trimmed, and empty rows are skipped. Dates are written as 2027-02-10.
-- A sweep file's other columns are ignored.
-- A row that can't be read, a subsidiary that's listed twice or a sweep for an unknown one stops the run before anything is mailed, even with `--only`.
