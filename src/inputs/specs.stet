@@ -144,10 +144,11 @@ pub proof fn file_order_is_ignored(a: [List<u8>], b: [List<u8>], id: [u8]) {
   require is_permutation(a, b)
   claim is_permutation(sweeps_for(id, rows_in_all(a)), sweeps_for(id, rows_in_all(b)))
 
-  // A row's count is the sum of its counts in each file, and a sum doesn't depend on the order.
   prove every row: Row { rows_in_all(a).count_of(row) == rows_in_all(b).count_of(row) } by {
-    count_by_file(a, row)
-    count_by_file(b, row)
+    count_by_file(a, row)  // A row's count is the sum of its counts in each file,
+    count_by_file(b, row)  // in either order,
+
+    // and a sum doesn't depend on the order.
     permutation_sum(a, b, file => rows_in(file).count_of(row))
   }
 
